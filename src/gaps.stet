@@ -1,0 +1,51 @@
+// Decides where samples are missing, given the sampling rate that the coach stated.
+import ./samples { Sample, Timestamp }
+
+pub type Hertz = Decimal(6)
+pub type SamplingRate = Hertz where it > 0, "has to be above 0"
+
+// The times of the samples on either side of a gap.
+pub data Gap { from: Timestamp, to: Timestamp }
+
+// The longest step between samples is one and a half sampling periods, which is halfway between a
+// step that's on time and one with a sample missing. It's in microseconds times microhertz.
+const longest_step = 1_500_000_000_000
+
+pub fn is_gap(before: Sample, after: Sample, rate: SamplingRate) -> Bool {
+  i128((after.time - before.time).units) * rate.units > longest_step
+}
+
+// Say that two samples were due `periods` apart, and jitter changed that by less than half a
+// period. Then the jitter neither looks like a missing sample nor hides one.
+pub proof fn jitter_is_told_from_loss(
+  before: Sample,
+  after: Sample,
+  rate: SamplingRate,
+  periods: Int,
+) {
+  spec period = 1_000_000 * 1_000_000
+  spec jitter = (after.time.units - before.time.units) * rate.units - periods * period
+  claim if -period < 2 * jitter < period { is_gap(before, after, rate) == (periods > 1) }
+}
+
+// There's no gap anywhere from the sample at `first` to the one at `last`.
+pub spec fn is_unbroken(samples: [Sample], first: Int, last: Int, rate: SamplingRate) -> Bool {
+  0 <= first
+    and last < samples.size
+    and every at in first..last { not is_gap(samples[at], samples[at + 1], rate) }
+}
+
+// Lists the gaps from the sample at `first` to the one at `last`.
+pub fn find_gaps(samples: [Sample], first: Size, last: Int, rate: SamplingRate) -> List<Gap> {
+  require last < samples.size
+  claim result.is_empty() == is_unbroken(samples, first, last, rate)
+
+  var gaps = List<Gap>()
+  for at in first..last {
+    if is_gap(samples[at], samples[at + 1], rate) {
+      gaps.push(Gap { from: samples[at].time, to: samples[at + 1].time })
+    }
+  }
+
+  gaps
+}
