@@ -1,0 +1,28 @@
+// The reasons to leave a stroke out. A pull can be trusted only if it was watched without a break,
+// from a sample below the low threshold to the next one. That includes its lead-in: if samples are
+// missing there, the pull may have begun unseen and then dipped.
+import ./gaps { Gap, SamplingRate, find_gaps, is_unbroken }
+import ./pulls { Pull }
+import ./samples { Sample }
+
+pub type Flaw = cut_by_start | gaps(List<Gap>) | cut_by_end
+
+pub spec fn is_whole(samples: [Sample], pull: Pull, rate: SamplingRate) -> Bool {
+  pull.lead_in > 0
+    and pull.fall < samples.size
+    and is_unbroken(samples, pull.lead_in - 1, pull.fall, rate)
+}
+
+pub fn find_flaws(samples: [Sample], pull: Pull, rate: SamplingRate) -> List<Flaw> {
+  require pull.fall <= samples.size
+  claim result.is_empty() == is_whole(samples, pull, rate)
+  claim result.has(:cut_by_start) == (pull.lead_in == 0)
+  claim result.has(:cut_by_end) == (pull.fall == samples.size)
+
+  gaps = find_gaps(samples, max(pull.lead_in - 1, 0), min(pull.fall, samples.size - 1), rate)
+  var flaws = List<Flaw>()
+  if pull.lead_in == 0 { flaws.push(:cut_by_start) }
+  if not gaps.is_empty() { flaws.push(:gaps(gaps)) }
+  if pull.fall == samples.size { flaws.push(:cut_by_end) }
+  flaws
+}
