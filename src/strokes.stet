@@ -1,0 +1,101 @@
+// Splits a curve into strokes, and either measures each one or says why it's left out.
+import ./flaws { Flaw, find_flaws, is_whole }
+import ./gaps { SamplingRate, find_gaps, is_gap, is_unbroken }
+import ./measure { Measurement, is_measurement_of }
+import ./pulls { Pull, Thresholds, find_pulls, is_pull }
+import ./samples { Curve, Sample, Seconds, Timestamp, is_in_order }
+
+pub data Settings { thresholds: Thresholds, rate: SamplingRate }
+
+// A stroke that's left out has no measurement, so there's nothing of it to average by mistake.
+// - `cycle` is the time since the stroke before began, if that one counts and no gap is between
+//   them.
+// - `seen_at` is the time of the first sample above the high threshold.
+pub type Stroke =
+  | counted(Measurement, cycle: Seconds?)
+  | left_out(seen_at: Timestamp, flaws: List<Flaw>)
+
+// The stroke is the pull's measurement if the pull is whole, and has a reason if it isn't.
+spec fn is_stroke_of(samples: [Sample], settings: Settings, pull: Pull, stroke: Stroke) -> Bool {
+  match stroke {
+    :counted(found, _) => is_whole(samples, pull, settings.rate)
+      and is_measurement_of(samples, settings.thresholds, pull, found)
+    :left_out(_, flaws) => not is_whole(samples, pull, settings.rate) and flaws.size > 0
+  }
+}
+
+// The stroke at `at` has a cycle just when it should, and it runs from one start to the next.
+spec fn has_right_cycle(
+  samples: [Sample],
+  rate: SamplingRate,
+  pulls: [Pull],
+  strokes: [Stroke],
+  at: Int,
+) -> Bool {
+  some(:counted(found, cycle)) = strokes.get(at) else return true
+  if 0 < at < pulls.size
+      and strokes[at - 1] is :counted(previous, _)
+      and is_unbroken(samples, pulls[at - 1].fall, pulls[at].lead_in, rate) {
+    cycle is some(time) and time.units == found.start.units - previous.start.units
+  } else {
+    cycle is none
+  }
+}
+
+// Time passes from `from` to `to`, which are in microseconds, and none of it is in a gap.
+spec fn is_clear(samples: [Sample], rate: SamplingRate, from: Int, to: Int) -> Bool {
+  from < to and every at in 0..samples.size - 1 {
+    if is_gap(samples[at], samples[at + 1], rate) {
+      samples[at + 1].time.units <= from or to <= samples[at].time.units
+    }
+  }
+}
+
+spec fn avoids_gaps(samples: [Sample], rate: SamplingRate, stroke: Stroke) -> Bool {
+  :counted(found, cycle) = stroke else return true
+  is_clear(samples, rate, found.start.units, found.end.units)
+    and if cycle is some(time) {
+      is_clear(samples, rate, found.start.units - time.units, found.start.units)
+    } else {
+      true
+    }
+}
+
+pub fn find_strokes(curve: Curve, settings: Settings) -> List<Stroke> {
+  spec all_pulls = find_pulls(curve.samples, settings.thresholds)
+  claim result.size == all_pulls.size
+  claim every at, stroke in result { is_stroke_of(curve.samples, settings, all_pulls[at], stroke) }
+  claim every at in 0..result.size {
+    has_right_cycle(curve.samples, settings.rate, all_pulls, result, at)
+  }
+
+  // No impulse and no stroke rate covers any time in a gap.
+  claim every stroke in result { avoids_gaps(curve.samples, settings.rate, stroke) }
+
+  (samples, rate) = (curve.samples[..], settings.rate)
+  pulls = find_pulls(samples, settings.thresholds)
+  var strokes = List<Stroke>()
+  for at, pull in pulls {
+    invariant strokes.size == at
+    invariant every done, stroke in strokes { is_stroke_of(samples, settings, pulls[done], stroke) }
+    invariant every done in 0..at { has_right_cycle(samples, rate, pulls, strokes, done) }
+    invariant every stroke in strokes { avoids_gaps(samples, rate, stroke) }
+
+    flaws = find_flaws(samples, pull, rate)
+    if not flaws.is_empty() {
+      strokes.push(:left_out(samples[pull.rise].time, flaws))
+      continue
+    }
+
+    found = measure.measure(samples, settings.thresholds, pull)
+    var cycle: Seconds? = none
+    if strokes.last() is some(:counted(previous, _))
+        and find_gaps(samples, pulls[at - 1].fall, pull.lead_in, rate).is_empty() {
+      cycle = found.start - previous.start
+    }
+
+    strokes.push(:counted(found, cycle))
+  }
+
+  strokes
+}

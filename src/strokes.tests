@@ -1,0 +1,39 @@
+import ./fixtures { curve_of }
+
+fn strokes_of(readings: Str) -> List<Stroke> {
+  find_strokes(curve_of(readings), Settings { thresholds: fixtures.thresholds, rate: 1 })
+}
+
+// Gives each stroke's cycle in seconds, or - if it has none, or x if the stroke is left out.
+fn cycles(readings: Str) -> Text {
+  words = strokes_of(readings).map(stroke => match stroke {
+    :counted(_, some(cycle)) => cycle.text().without_trailing_zeros()
+    :counted(_, none) => "-"
+    :left_out(_, _) => "x"
+  })
+
+  words.join(" ")
+}
+
+test "a whole stroke is measured, and any other has its reason" {
+  found = Measurement { start: 3, end: 5, peak: 6, impulse: measure.newton_second * 9 }
+  expect strokes_of("3 5 0 4 6 2 0 5")
+    == [:left_out(1, [:cut_by_start]), :counted(found, none), :left_out(7, [:cut_by_end])]
+}
+
+test "a cycle runs from one crossing of the high threshold to the next" {
+  expect cycles("0 8 0 0 8 0 5 0") == "- 3 2.3"
+}
+
+test "no cycle crosses a gap, even between two whole strokes" {
+  expect cycles("0 8 0 _ 0 8 0 8 0") == "- - 2"
+}
+
+test "no cycle begins at a stroke that's left out, or passes over one" {
+  expect cycles("8 0 8 0 8 _ 8 0 8 0 8 0 8") == "x - x - 2 x"
+}
+
+test "a curve may have no strokes" {
+  expect strokes_of("") == []
+  expect strokes_of("0 3 _ 3 0") == []
+}
