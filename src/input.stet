@@ -1,0 +1,121 @@
+// Reads one CSV file of readings, a line at a time, into a recording for each rower in it.
+import csv
+import unicode
+import ./samples { Curve, Force, Newtons, Sample, Seconds, Timestamp }
+
+pub data Recording { rower: Text, curve: Curve }
+
+pub type Problem =
+  | not_csv(csv.ErrorKind)
+  | missing_column(Text)
+  | repeated_column(Text)
+  | wrong_cell_count(expected: Size, found: Size)
+  | bad_time
+  | bad_force
+  | blank_rower
+  | out_of_order(rower: Text)
+
+pub type InputError = bad_line(line: Int, Problem) | no_readings
+
+fn Problem.message(self) -> Text {
+  match self {
+    :not_csv(kind) => "{kind.message()}"
+    :missing_column(name) => "the header has no {name} column"
+    :repeated_column(name) => "the header has more than one {name} column"
+    :wrong_cell_count(expected, found) => "the header has {expected} cells, but this has {found}"
+    :bad_time => "the time has to be a number of seconds, from -1e12 to 1e12"
+    :bad_force => "the force has to be a number of newtons, from -1e9 to 1e9"
+    :blank_rower => "the rower's name is blank"
+    :out_of_order(rower) => "the time isn't later than that of the reading before it for {rower}"
+  }
+}
+
+pub fn InputError.message(self) -> Text {
+  match self {
+    :bad_line(line, problem) => "line {line}: {problem.message()}"
+    :no_readings => "there are no readings"
+  }
+}
+
+// Where each column is in a row.
+type Header { time: Size, force: Size, rower: Size?, width: Size }
+
+fn find_column(headings: [Text], name: Str) -> Size? {
+  if headings.count(heading => heading.trim().equals_no_case_ascii(name)) > 1 {
+    fail Problem.repeated_column(name)
+  }
+
+  headings.find_where(heading => heading.trim().equals_no_case_ascii(name))
+}
+
+fn read_header(headings: [Text]) -> Header {
+  time = find_column(headings, "time") else fail Problem.missing_column("time")
+  force = find_column(headings, "force") else fail Problem.missing_column("force")
+  Header { time, force, rower: find_column(headings, "rower"), width: headings.size }
+}
+
+// Loggers often print floats in full, as in 0.30000000000000004, so extra places are rounded.
+fn read_number<D: Decimal>(text: Str) -> D? {
+  D.read(text) else D.from_float(try text.to_float(), :half_even)
+}
+
+fn read_time(text: Str) -> Timestamp? { Timestamp.of(try read_number<Seconds>(text)) }
+fn read_force(text: Str) -> Force? { Force.of(try read_number<Newtons>(text)) }
+
+// Returns none if the sensor had no reading at that time.
+fn read_sample(time_cell: Str, force_cell: Str) -> Sample? {
+  time = read_time(time_cell) else fail Problem.bad_time
+  if force_cell.is_empty() or force_cell.equals_no_case_ascii("nan") { return none }
+  force = read_force(force_cell) else fail Problem.bad_force
+  Sample { time, force }
+}
+
+pub unique type Reader {
+  file_name: Text,
+  rows: csv.LineReader,
+  header: Header? = none,
+  recordings: Map<Text, Recording> = Map(),  // By `rower_key`.
+}
+
+// Two names are one rower's if they have the same key.
+pub fn rower_key(name: Str) -> Text { unicode.name_key(name) }
+
+// The file's name stands for the rower's if there's no rower column.
+pub fn Reader.new(file_name: Str) -> Reader { Reader { file_name, rows: csv.line_reader(',') } }
+
+pub fn Reader.add_line(edit self, line: [u8]) {
+  match @rows.add_line(line) {
+    :row => @add_row() catch problem { fail InputError.bad_line(@rows.line, problem) }
+    :need_input => {}
+    :invalid(kind) => fail InputError.bad_line(@rows.error_line(), :not_csv(kind))
+  }
+}
+
+fn Reader.add_row(edit self) {
+  cells = @rows.row
+  if cells.all(cell => cell.is_blank()) { return }
+
+  header = @header else {
+    @header = read_header(cells)
+    return
+  }
+
+  if cells.size != header.width { fail Problem.wrong_cell_count(header.width, cells.size) }
+  rower = if header.rower is some(column) { unicode.trim(cells[column]) } else { @file_name[..] }
+  if rower.is_empty() { fail Problem.blank_rower }
+
+  edit recording =
+    @recordings.get_or_insert_by(rower_key(rower), () => Recording { rower, curve: Curve() })
+  sample = read_sample(cells[header.time].trim(), cells[header.force].trim()) else return
+  if not recording.curve.add(sample) { fail Problem.out_of_order(rower) }
+}
+
+// Returns the recordings in the order that their rowers first appeared.
+pub fn Reader.finish(take self) -> List<Recording> {
+  if @rows.end() is :invalid(kind) { fail InputError.bad_line(@rows.error_line(), :not_csv(kind)) }
+  if @recordings.is_empty() { fail InputError.no_readings }
+
+  var recordings = List<Recording>()
+  for _, recording in take @recordings { recordings.push(recording) }
+  recordings
+}

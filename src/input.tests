@@ -1,0 +1,77 @@
+fn read_file(contents: [u8]) -> List<Recording> {
+  var reader = Reader("oar.csv")
+  for line in contents.split('\n') { reader.add_line(line) }
+  reader.finish()
+}
+
+// Gives each rower's samples as force@time, or the message if the file is refused.
+fn outcome(contents: [u8]) -> Text {
+  recordings = read_file(contents) catch e { return e.message() }
+  var words = List<Text>()
+  for recording in recordings {
+    words.push("{recording.rower}:")
+    for sample in recording.curve.samples {
+      force = sample.force.text().without_trailing_zeros()
+      words.push("{force}@{sample.time.text().without_trailing_zeros()}")
+    }
+  }
+
+  words.join(" ")
+}
+
+test "each rower has a recording, however the rows are mixed" {
+  expect outcome("time,rower,force\n1,Ann,5\n1,Bo,6\n2,Bo,7\n1.5, ANN ,8")
+    == "Ann: 5@1 8@1.5 Bo: 6@1 7@2"
+}
+
+test "with no rower column, the file is the rower" {
+  expect outcome("time,force\n0,-1.5") == "oar.csv: -1.5@0"
+}
+
+test "columns are found by name, and blank rows are skipped" {
+  expect outcome("\nForce, angle, Rower, TIME\n,,,\n \n 5 ,x,\"Lee, Jo\", 2\n") == "Lee, Jo: 5@2"
+}
+
+test "numbers are kept to six places" {
+  expect outcome("time,force\n0.30000000000000004,1.2345678\n1799215989.000001,2.5e2")
+    == "oar.csv: 1.234568@0.3 250@1799215989.000001"
+}
+
+test "a blank or NaN force is a missing sample, and not a force of 0" {
+  expect outcome("time,rower,force\n1,Ann,5\n2,Ann,\n3,Ann,NaN\n4,Ann,6\n4,Bo,")
+    == "Ann: 5@1 6@4 Bo:"
+}
+
+test "a file needs a header and readings" {
+  expect outcome("") == "there are no readings"
+  expect outcome("time,force\n") == "there are no readings"
+  expect outcome("0,5") == "line 1: the header has no time column"
+  expect outcome("time,newtons") == "line 1: the header has no force column"
+  expect outcome("time,force,Force") == "line 1: the header has more than one force column"
+}
+
+test "a bad number is refused with its line" {
+  number = each("x", "inf", "1e13", "-1e13", "1e400", "1 2")
+  expect read_file("time,force\n\n{number},1") fails :bad_line(3, :bad_time)
+  expect read_file("time,force\n\n1,{number}") fails :bad_line(3, :bad_force)
+}
+
+test "a bad row is refused with its line" {
+  expect outcome("time,force\n1,2,5") == "line 2: the header has 2 cells, but this has 3"
+  expect outcome("time,force\n1,2\n2") == "line 3: the header has 2 cells, but this has 1"
+  expect outcome("time,force,rower\n1,2, ") == "line 2: the rower's name is blank"
+  expect outcome("time,force\n1,\"2\n2,3") == "line 2: a quote isn't closed"
+}
+
+test "a time that repeats or goes back is refused" {
+  time = each("2", "1")
+  expect outcome("time,rower,force\n2,Ann,0\n{time},Ann,0")
+    == "line 3: the time isn't later than that of the reading before it for Ann"
+}
+
+test "a damaged file is read or refused, with no crash" (position: u16, new_byte: u8?) {
+  var contents = copy "time,rower,force\n0.5,\"Zoë\",1e2\n0.75,Bo,\n1,Zoë,-3.25\n".bytes
+  at = Int(position) % contents.size
+  if new_byte is some(byte) { contents[at] = byte } else { contents.truncate(at) }
+  expect not outcome(contents).is_empty()
+}
