@@ -5,6 +5,8 @@ import ./strokes { Stroke }
 
 pub data Mean { total: i128, count: Size }
 
+pub fn Mean.single(value: i128) -> Mean { Mean { total: value, count: 1 } }
+
 // Each total is in the units of what it adds up. Strokes per minute come from the mean cycle, and
 // not from the mean of the rates, which would give quick strokes too much weight.
 pub data Averages { duration: Mean, peak: Mean, impulse: Mean, cycle: Mean }

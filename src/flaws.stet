@@ -5,7 +5,8 @@ import ./gaps { Gap, SamplingRate, find_gaps, is_unbroken }
 import ./pulls { Pull }
 import ./samples { Sample }
 
-pub type Flaw = cut_by_start | gaps(List<Gap>) | cut_by_end
+pub type Flaw = cut_by_start | gaps(Gaps) | cut_by_end
+pub type Gaps = List<Gap> where it.size > 0
 
 pub spec fn is_whole(samples: [Sample], pull: Pull, rate: SamplingRate) -> Bool {
   pull.lead_in > 0

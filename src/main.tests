@@ -1,0 +1,82 @@
+// These tests run the real main on a simulated machine.
+import server/scenarios { CommandResult, run_command, write_file }
+
+const options = "--low 2 --high 4 --rate 1"
+
+fn with_tool(scene: fn()) { scenarios.run(main, autostart: false, scene) }
+
+// Writes a file with a reading each second from 0, such as "0 5 _ 0", where _ is a missing one.
+fn write_readings(path: Str, rower: Str, readings: Str) {
+  var contents = "time,rower,force\n"
+  for at, force in readings.words().list() {
+    if force != "_" { contents += "{at},{rower},{force}\n" }
+  }
+
+  write_file(path, contents)
+}
+
+test "the report has each stroke's figures, or its reason" with scenarios {
+  with_tool(() => {
+    write_readings("a.csv", "Ann", "9 0 8 12 8 0 4 6 2 0 9 _ 9 0 9 _ 9 _ 9")
+    expected = """
+      Ann in a.csv: 16 samples, 3 gaps
+      stroke  start s  duration s  peak N  impulse N·s  strokes/min
+           1    0.000           -       -            -            -  left out: cut off by the start of the recording
+           2    1.500       3.250    12.0         26.8            -
+           3    6.000       2.000     6.0          9.0         13.3
+           4   10.000           -       -            -            -  left out: gap from 10.000 to 12.000 s
+           5   14.000           -       -            -            -  left out: 2 gaps between 14.000 and 18.000 s; cut off by the end of the recording
+
+      """
+    expect run_command("{options} a.csv") == CommandResult { stdout: expected }
+  })
+}
+
+test "the report helps with a wrong threshold, rate or unit" with scenarios {
+  with_tool(() => {
+    write_file("ms.csv", "\u{feff}time,force\r\n0,0\r\n1000,3\r\n2000,0\r\n")
+    expect run_command("{options} ms.csv").stdout.lines()[..3] == [
+      "ms.csv: 3 samples, 2 gaps",
+      "Most samples are followed by a gap. Check --rate, and that times are in seconds.",
+      "No strokes: no reading is above the high threshold.",
+    ]
+  })
+}
+
+test "a name can't send escape codes to the terminal" with scenarios {
+  with_tool(() => {
+    write_readings("a.csv", "Ann\u{1b}[2J", "0 5 0")
+    output = run_command("{options} a.csv").stdout
+    expect output.starts_with("Ann") and not output.contains("\u{1b}")
+  })
+}
+
+test "if any file can't be read, there's no report" with scenarios {
+  with_tool(() => {
+    write_readings("a.csv", "Ann", "0 5 0")
+    write_readings("b.csv", "Bo", "0 oops 0")
+    expect run_command("{options} a.csv b.csv") == CommandResult {
+      exit_code: 1,
+      stderr: "strokes: b.csv: line 3: the force has to be a number of newtons, from -1e9 to 1e9\n",
+    }
+
+    expect run_command("{options} a.csv c.csv")
+      == CommandResult { exit_code: 1, stderr: "strokes: c.csv: no such file or folder\n" }
+  })
+}
+
+test "a wrong command line is refused" with scenarios {
+  (arguments, message) = each(
+    ("--low 4 --high 4 --rate 1 a.csv", "--low has to be below --high"),
+    ("--low 5 --high 4 --rate 1 a.csv", "--low has to be below --high"),
+    ("--low 2 --high 4 --rate 0 a.csv", "--rate: has to be above 0"),
+    ("--low 2 --high 4 a.csv", "--rate is needed"),
+    ("--low 2 --high 4 --rate 1", "FILE"),
+  )
+
+  with_tool(() => {
+    outcome = run_command(arguments)
+    expect outcome.exit_code == 2 and outcome.stdout == ""
+    expect outcome.stderr.contains(message)
+  })
+}

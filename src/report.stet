@@ -1,0 +1,90 @@
+// Builds the coach's report from recordings.
+import printf
+import unicode
+import ./averages { Mean }
+import ./figures { absent }
+import ./flaws { Flaw }
+import ./gaps { find_gaps }
+import ./input { Recording }
+import ./samples { Seconds }
+import ./strokes { Settings, Stroke, find_strokes }
+
+// All that the report needs of one recording, so that its samples can be dropped.
+pub type Section {
+  rower: Text,
+  file_name: Text,
+  sample_count: Size,
+  gap_count: Size,
+  strokes: List<Stroke>,
+}
+
+pub fn Section.of(recording: Recording, file_name: Str, settings: Settings) -> Section {
+  samples = recording.curve.samples
+  Section {
+    rower: recording.rower,
+    file_name,
+    sample_count: samples.size,
+    gap_count: find_gaps(samples, 0, samples.size - 1, settings.rate).size,
+    strokes: find_strokes(recording.curve, settings),
+  }
+}
+
+pub fn text(sections: [Section]) -> Text {
+  sections.map(section => section.heading() + stroke_table(section.strokes)).join("\n")
+}
+
+fn Section.heading(self) -> Text {
+  title = if @rower == @file_name { @rower } else { "{@rower} in {@file_name}" }
+  counts = "{@sample_count.with_noun("sample", "samples")}, {@gap_count.with_noun("gap", "gaps")}"
+  var heading = "{printf.replace_control_chars(title)}: {counts}\n"
+  if @gap_count * 2 > @sample_count {
+    heading += "Most samples are followed by a gap. Check --rate, and that times are in seconds.\n"
+  }
+
+  heading
+}
+
+fn stroke_table(strokes: [Stroke]) -> Text {
+  if strokes.is_empty() {
+    return "No strokes: no reading is above the high threshold.\n"
+  }
+
+  var rows: List<List<Text>> = [
+    ["stroke", "start s", "duration s", "peak N", "impulse N·s", "strokes/min"],
+  ]
+  for at, stroke in strokes {
+    var row: List<Text> = ["{at + 1}"]
+    row.append(stroke_cells(stroke))
+    rows.push(row)
+  }
+
+  unicode.format_table(rows, [:right; 6])
+}
+
+fn stroke_cells(stroke: Stroke) -> List<Text> {
+  match stroke {
+    :counted(found, cycle) => [
+      seconds(found.start),
+      seconds(found.duration()),
+      figures.newtons(Mean.single(found.peak.units)),
+      figures.newton_seconds(Mean.single(found.impulse)),
+      if cycle is some(time) { figures.per_minute(Mean.single(time.units)) } else { absent },
+    ]
+    :left_out(seen_at, flaws) => {
+      reasons = flaws.map(reason).join("; ")
+      [seconds(seen_at), absent, absent, absent, absent, "left out: {reasons}"]
+    }
+  }
+}
+
+fn reason(flaw: Flaw) -> Text {
+  match flaw {
+    :cut_by_start => "cut off by the start of the recording"
+    :cut_by_end => "cut off by the end of the recording"
+    :gaps([gap]) => "gap from {seconds(gap.from)} to {seconds(gap.to)} s"
+    :gaps(gaps) =>
+      "{gaps.size} gaps between {seconds(gaps[0].from)} and {seconds(gaps[gaps.size - 1].to)} s"
+  }
+}
+
+fn seconds(time: Seconds) -> Text { figures.seconds(Mean.single(time.units)) }
