@@ -3,7 +3,11 @@ import csv
 import unicode
 import ./samples { Curve, Force, Newtons, Sample, Seconds, Timestamp }
 
-pub data Recording { rower: Text, curve: Curve }
+// Whose readings these are. A name is the same rower's in any file and in any case, but a file with
+// no rower column is a rower of its own, since a.csv and A.csv may be two people's.
+pub type RowerId = named(Text) | of_file(Text)
+
+pub data Recording { rower_id: RowerId, rower: Text, curve: Curve }
 
 pub type Problem =
   | not_csv(csv.ErrorKind)
@@ -74,11 +78,8 @@ pub unique type Reader {
   file_name: Text,
   rows: csv.LineReader,
   header: Header? = none,
-  recordings: Map<Text, Recording> = Map(),  // By `rower_key`.
+  recordings: Map<RowerId, Recording> = Map(),
 }
-
-// Two names are one rower's if they have the same key.
-pub fn rower_key(name: Str) -> Text { unicode.name_key(name) }
 
 // The file's name stands for the rower's if there's no rower column.
 pub fn Reader.new(file_name: Str) -> Reader { Reader { file_name, rows: csv.line_reader(',') } }
@@ -104,8 +105,14 @@ fn Reader.add_row(edit self) {
   rower = if header.rower is some(column) { unicode.trim(cells[column]) } else { @file_name[..] }
   if rower.is_empty() { fail Problem.blank_rower }
 
+  rower_id: RowerId = if header.rower is none {
+    :of_file(rower)
+  } else {
+    :named(unicode.name_key(rower))
+  }
+
   edit recording =
-    @recordings.get_or_insert_by(rower_key(rower), () => Recording { rower, curve: Curve() })
+    @recordings.get_or_insert_by(rower_id, () => Recording { rower_id, rower, curve: Curve() })
   sample = read_sample(cells[header.time].trim(), cells[header.force].trim()) else return
   if not recording.curve.add(sample) { fail Problem.out_of_order(rower) }
 }

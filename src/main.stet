@@ -30,12 +30,26 @@ fn read_sections(file: cli.File, settings: Settings) -> List<Section> {
   reader.finish().map(recording => Section.of(recording, file.text(), settings))
 }
 
+// Returns a file that's the same as an earlier one, and so would count twice in the averages.
+fn find_repeat(files: [cli.File]) -> cli.File? {
+  for at, file in files {
+    for earlier in files[..at] {
+      if io.is_same_file(earlier.path(), file.path()) { return file }
+    }
+  }
+
+  none
+}
+
 fn give_up(message: Str) -> u8 { io.report(1, "strokes: {system.unquoted_line(message)}") }
 
 fn main() -> u8 {
   options = cli.read<Options>("strokes") catch e { return cli.report(e) }
   thresholds = Thresholds { low: options.low, high: options.high }
   settings = Settings { thresholds, rate: options.rate }
+
+  repeat = find_repeat(options.files) catch e { return give_up("{e.unquoted()}") }
+  if repeat is some(file) { return give_up("{file.text()}: this file was given twice") }
 
   var sections = List<Section>()
   for file in options.files {

@@ -27,8 +27,43 @@ test "the report has each stroke's figures, or its reason" with scenarios {
            4   10.000           -       -            -            -  left out: gap from 10.000 to 12.000 s
            5   14.000           -       -            -            -  left out: 2 gaps between 14.000 and 18.000 s; cut off by the end of the recording
 
+      Averages
+      rower  counted  left out  duration s  peak N  impulse N·s  strokes/min
+      Ann          2         3       2.625     9.0         17.9         13.3
+
       """
     expect run_command("{options} a.csv") == CommandResult { stdout: expected }
+  })
+}
+
+// Runs the command, and returns each rower's line of averages with single spaces.
+fn averages_in(files: Str) -> List<Text> {
+  (_, rest) = run_command("{options} {files}").stdout.cut_text("\nAverages\n")
+  lines = (rest else panic("a report has averages")).lines()
+  lines[1..].map(line => line.words().list().join(" "))
+}
+
+test "a rower's files are averaged together, but no stroke or cycle spans two" with scenarios {
+  with_tool(() => {
+    write_readings("a.csv", "Ann", "0 4 6 2 0 4 6 2 0 9")
+    write_readings("b.csv", "Bo", "9 0")
+    write_readings("c.csv", "ANN", "_ _ _ _ _ _ _ _ _ _ 0 8 12 8 0")
+    expect averages_in("a.csv b.csv c.csv") == ["Ann 3 1 2.417 8.0 14.9 15.0", "Bo 0 1 - - - -"]
+  })
+}
+
+test "files with no rower column are never averaged together" with scenarios {
+  with_tool(() => {
+    for path in ["a.csv", "A.csv"] { write_file(path, "time,force\n0,9\n") }
+    expect averages_in("a.csv A.csv") == ["a.csv 0 1 - - - -", "A.csv 0 1 - - - -"]
+  })
+}
+
+test "a file can't be counted twice" with scenarios {
+  with_tool(() => {
+    write_readings("a.csv", "Ann", "0 5 0")
+    expect run_command("{options} a.csv ./a.csv")
+      == CommandResult { exit_code: 1, stderr: "strokes: ./a.csv: this file was given twice\n" }
   })
 }
 

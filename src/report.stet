@@ -1,16 +1,17 @@
 // Builds the coach's report from recordings.
 import printf
 import unicode
-import ./averages { Mean }
+import ./averages { Averages, Mean }
 import ./figures { absent }
 import ./flaws { Flaw }
 import ./gaps { find_gaps }
-import ./input { Recording }
+import ./input { Recording, RowerId }
 import ./samples { Seconds }
 import ./strokes { Settings, Stroke, find_strokes }
 
 // All that the report needs of one recording, so that its samples can be dropped.
 pub type Section {
+  rower_id: RowerId,
   rower: Text,
   file_name: Text,
   sample_count: Size,
@@ -21,6 +22,7 @@ pub type Section {
 pub fn Section.of(recording: Recording, file_name: Str, settings: Settings) -> Section {
   samples = recording.curve.samples
   Section {
+    rower_id: recording.rower_id,
     rower: recording.rower,
     file_name,
     sample_count: samples.size,
@@ -30,11 +32,13 @@ pub fn Section.of(recording: Recording, file_name: Str, settings: Settings) -> S
 }
 
 pub fn text(sections: [Section]) -> Text {
-  sections.map(section => section.heading() + stroke_table(section.strokes)).join("\n")
+  var parts = sections.map(section => section.heading() + stroke_table(section.strokes))
+  parts.push("Averages\n" + averages_table(rowers_in(sections)))
+  parts.join("\n")
 }
 
 fn Section.heading(self) -> Text {
-  title = if @rower == @file_name { @rower } else { "{@rower} in {@file_name}" }
+  title = if @rower_id is :of_file(_) { @file_name } else { "{@rower} in {@file_name}" }
   counts = "{@sample_count.with_noun("sample", "samples")}, {@gap_count.with_noun("gap", "gaps")}"
   var heading = "{printf.replace_control_chars(title)}: {counts}\n"
   if @gap_count * 2 > @sample_count {
@@ -88,3 +92,36 @@ fn reason(flaw: Flaw) -> Text {
 }
 
 fn seconds(time: Seconds) -> Text { figures.seconds(Mean.single(time.units)) }
+
+// One rower's strokes from all the files.
+type Rower { name: Text, strokes: List<Stroke> = [] }
+
+fn rowers_in(sections: [Section]) -> List<Rower> {
+  var rowers = Map<RowerId, Rower>()
+  for section in sections {
+    edit rower = rowers.get_or_insert(section.rower_id, Rower { name: section.rower })
+    rower.strokes.extend(section.strokes)
+  }
+
+  rowers.values()
+}
+
+fn averages_table(rowers: [Rower]) -> Text {
+  var rows: List<List<Text>> = [
+    ["rower", "counted", "left out", "duration s", "peak N", "impulse N·s", "strokes/min"],
+  ]
+  for rower in rowers {
+    means = Averages.of(rower.strokes)
+    rows.push([
+      rower.name,
+      "{means.duration.count}",
+      "{rower.strokes.size - means.duration.count}",
+      figures.seconds(means.duration),
+      figures.newtons(means.peak),
+      figures.newton_seconds(means.impulse),
+      figures.per_minute(means.cycle),
+    ])
+  }
+
+  unicode.format_table(rows, [:left, :right, :right, :right, :right, :right, :right])
+}
