@@ -1,0 +1,184 @@
+// Compares every figure in the report with a model, which follows the spec a sample at a time in
+// floats and calls none of the real code.
+import random
+import ./pulls { Thresholds }
+
+const low = 20.0
+const high = 40.0
+
+table Step | seconds: F64 {
+  early    | 0.625
+  due      | 1.0
+  late     | 1.25
+  latest   | 1.5
+  gap      | 1.625
+}
+
+table Level | newtons: F64 {
+  backward  | -7.5
+  slack     | 11.0
+  at_low    | 20.0
+  between   | 31.0
+  at_high   | 40.0
+  firm      | 47.25
+  hard      | 303.0
+}
+
+data Point { time: F64, force: F64 }
+
+data ModelStroke {
+  start: F64,
+  seen_at: F64,
+  is_flawed: Bool,
+  gaps_before: Int,
+  peak: F64,
+  impulse: F64,
+  end: F64 = 0.0,
+}
+
+fn meet(a: Point, b: Point, force: F64) -> Point {
+  Point { time: a.time + (b.time - a.time) * (force - a.force) / (b.force - a.force), force }
+}
+
+fn area(a: Point, b: Point) -> F64 { (a.force + b.force) / 2.0 * (b.time - a.time) }
+
+fn model_strokes(points: [Point]) -> List<ModelStroke> {
+  var found = List<ModelStroke>(), is_pulling = false, is_unsure = true, gaps_before = 0
+  for at, point in points {
+    before = points[max(at - 1, 0)]
+    if point.time - before.time > 1.5 {
+      is_unsure = true
+      gaps_before += 1
+    }
+
+    if is_pulling {
+      edit stroke = found[found.size - 1]
+      is_pulling = point.force >= low
+      end = if is_pulling { point } else { meet(before, point, low) }
+      stroke.end = end.time
+      stroke.impulse += area(before, end)
+      stroke.peak = max(stroke.peak, point.force)
+      stroke.is_flawed = is_unsure or is_pulling
+    } else if point.force > high {
+      is_pulling = true
+      start = if at == 0 { point } else { meet(before, point, high) }
+      found.push(ModelStroke {
+        start: start.time,
+        seen_at: point.time,
+        is_flawed: true,
+        gaps_before,
+        peak: point.force,
+        impulse: area(start, point),
+      })
+    }
+
+    if point.force < low { is_unsure = false }
+  }
+
+  found
+}
+
+fn mean(values: [F64]) -> F64? {
+  if values.is_empty() { none } else { values.sum() / F64(values.size) }
+}
+
+// A cell may be out by half of its last place, and a little more since crossings are in
+// microseconds.
+fn expect_cells(cells: [Str], expected: [F64?]) {
+  for at, figure in expected {
+    value = figure else {
+      expect cells[at] == "-"
+      continue
+    }
+
+    places = cells[at].cut('.').1?.size else 0
+    shown = cells[at].to_float() else panic("the cell isn't a number")
+    expect (shown - value).abs() * F64(10).powi(places) <= 0.505
+  }
+}
+
+fn expect_rower(lines: [Str], name: Str, points: [Point]) {
+  heading = lines.find_where(line => line.starts_with("{name} in ")) else {
+    expect points.is_empty()
+    return
+  }
+
+  rest = lines[heading..]
+  section = rest[..rest.find("") else panic("a blank line ends each section")]
+  rows = section.filter(line => line.starts_with(" "))
+  expected = model_strokes(points)
+  expect rows.size == expected.size
+
+  var cycles = List<F64>()
+  for at, stroke in expected {
+    cells = rows[at].words().list()
+    expect rows[at].contains("left out: ") == stroke.is_flawed
+    if stroke.is_flawed {
+      expect_cells(cells, [F64(at + 1), stroke.seen_at, none, none, none, none])
+      continue
+    }
+
+    var rate: F64? = none
+    if expected.get(at - 1) is some(previous)
+        and not previous.is_flawed
+        and previous.gaps_before == stroke.gaps_before {
+      cycles.push(stroke.start - previous.start)
+      rate = 60.0 / (stroke.start - previous.start)
+    }
+
+    duration = stroke.end - stroke.start
+    expect_cells(cells, [F64(at + 1), stroke.start, duration, stroke.peak, stroke.impulse, rate])
+  }
+
+  counted = expected.filter(stroke => not stroke.is_flawed)
+  summary = lines.last_where(line => line.starts_with(name)) else panic("a rower has averages")
+  expect_cells(summary.words().list()[1..], [
+    F64(counted.size),
+    F64(expected.size - counted.size),
+    mean(counted.map(stroke => stroke.end - stroke.start)),
+    mean(counted.map(stroke => stroke.peak)),
+    mean(counted.map(stroke => stroke.impulse)),
+    mean(cycles).map(cycle => 60.0 / cycle),
+  ])
+}
+
+type Seat = bow | two
+
+fn expect_agreement(readings: [(Seat, Step, Level)]) {
+  var reader = input.Reader("boat.csv"), points = List.filled(Seat.all.size, List<Point>())
+  reader.add_line("time,rower,force")
+  for (seat, step, level) in readings {
+    edit own = points[Int(seat)]
+    time = (own.last()?.time else -3.0) + step.seconds
+    own.push(Point { time, force: level.newtons })
+    reader.add_line("{time},{seat.name},{level.newtons}")
+  }
+
+  if readings.is_empty() {
+    expect reader.finish() fails :no_readings
+    return
+  }
+
+  settings = Settings { thresholds: Thresholds { low: 20, high: 40 }, rate: 1 }
+  output = text(reader.finish().map(recording => Section.of(recording, "boat.csv", settings)))
+  for seat in Seat.all { expect_rower(output.lines(), seat.name, points[Int(seat)]) }
+}
+
+test "the report agrees with the model" (readings: List<(Seat, Step, Level)>) {
+  expect_agreement(readings)
+}
+
+// Generated lists are mostly too short to have several whole strokes in a row.
+test "the report agrees with the model on long recordings" (seed: u64) {
+  var rng = random.new(seed)
+  expect_agreement(
+    List.filled_by(
+      500,
+      _ => (
+        Seat.all[rng.below(Seat.all.size)],
+        Step.all[rng.below(Step.all.size)],
+        Level.all[rng.below(Level.all.size)],
+      ),
+    )
+  )
+}
