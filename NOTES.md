@@ -9,6 +9,8 @@
   can't tell, so the stroke is left out. If force goes down instead, no stroke is listed.
 - **Is it one stroke or two if force is up on both sides of a long gap?** No fall was seen, so it's
   listed as one. It's left out either way.
+- **Should a last line with no line ending be trusted?** It's valid CSV, so it is. But a logger that
+  died while writing a force of 250 would leave a 2, which reads as the end of a pull.
 
 ## Rules that must always hold
 1. Noise around one threshold never splits a stroke in two.
@@ -20,3 +22,18 @@
 6. A stroke's impulse is the sum of the trapezoids under its own pull, and nothing else.
 7. One rower's readings never end up in another's figures, and a line that can't be read is never
    passed over in silence.
+
+## Other rules
+- A reading that equals a threshold hasn't crossed it. `--low` has to be below `--high`.
+- Times and forces in a file are rounded to six places. An option with more is refused.
+- A time is within ±1e12 s, a force within ±1e9 N, and a row within the CSV library's 1 MiB.
+- Headings and rowers' names are matched whatever their case, and spaces around a cell are dropped.
+  Rowers are listed in the order, and with the spelling, in which they first appear.
+- Blank rows are skipped. A file with no rows after its header is refused, as is one given twice.
+- If any file is refused, there's no report for the others.
+- Each file is its own recording, so no stroke or cycle runs from one into the next.
+- A missing sample spoils a stroke only if the step that it leaves is a gap.
+- A stroke that's left out shows all its reasons, and its start is its first sample above `--high`.
+- Times are shown to three places and other figures to one, with ties rounded away from zero. An
+  average of nothing is shown as `-`.
+- If most of a recording's samples are followed by a gap, the report says to check the rate and units.

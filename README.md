@@ -1,3 +1,81 @@
 # strokes
 
-A terminal command that splits recorded oar force into rowing strokes, and measures each one.
+A terminal command that splits recorded oar force into rowing strokes. It gives each stroke's
+duration, peak force and impulse, and each rower's averages and strokes per minute. A stroke that's
+cut off or has missing samples is listed with its reason, and kept out of every average.
+
+    stet build -o tmp/strokes
+    tmp/strokes --high 100 --low 50 --rate 10 examples/pair.csv
+
+A pull begins when force rises above `--high`, and ends when it falls below `--low`, both in
+newtons. `--rate` is the sensors' samples per second. You can name several files. That example prints:
+
+    Ann in examples/pair.csv: 112 samples, 0 gaps
+    stroke  start s  duration s  peak N  impulse N·s  strokes/min
+         1    0.000           -       -            -            -  left out: cut off by the start of the recording
+         2    2.246       0.796   511.0        267.7            -
+         3    4.703       0.785   520.4        269.3         24.4
+         4    7.144       0.800   530.2        270.0         24.6
+         5    9.595       0.796   523.7        270.1         24.5
+
+    Bo in examples/pair.csv: 110 samples, 1 gap
+    stroke  start s  duration s  peak N  impulse N·s  strokes/min
+         1    0.000           -       -            -            -  left out: cut off by the start of the recording
+         2    2.289       0.787   462.2        243.6            -
+         3    4.800           -       -            -            -  left out: gap from 4.900 to 5.200 s
+         4    7.198       0.779   471.0        239.2            -
+         5    9.640       0.777   462.7        239.4         24.6
+
+    Averages
+    rower  counted  left out  duration s  peak N  impulse N·s  strokes/min
+    Ann          4         1       0.794   521.3        269.3         24.5
+    Bo           3         2       0.781   465.3        240.7         24.6
+
+It exits with 0 after a report, with 1 if a file can't be used, and with 2 for a wrong option.
+
+## Input
+Each file is a CSV in UTF-8, with a header:
+
+    time,rower,force
+    0.0,Ann,398.6
+    0.0,Bo,326.3
+    0.1,Ann,493.1
+
+- `time` is in seconds from any starting point, and `force` is in newtons. The columns can be in
+  any order, and others are ignored.
+- Rowers' rows can be mixed, but each rower's times have to go forward. Put a sculler's two oars in
+  two files, or give them two names.
+- A rower who's in several files gets one line of averages. A file with no `rower` column is a rower
+  of its own, named after the file.
+- A blank or `NaN` force is a missing sample. Any other line that can't be read stops the run, with
+  its file and line number.
+
+## How it measures
+- **Crossings.** Force is taken to run in a straight line between samples. A pull starts and ends
+  where that line crosses the thresholds, and its impulse is the sum of the trapezoids between those
+  two points, measured from zero force.
+- **Gaps.** A step of up to 1.5 sampling periods is jitter, and a longer one is a gap.
+- **Whole strokes.** A stroke counts if it was recorded with no gap, from a sample below `--low`
+  before it to one after it.
+- **Strokes per minute.** A cycle runs from one stroke's start to the next one's, if both count and
+  there's no gap between them. A stroke's rate is 60 over the cycle that leads up to it, and a
+  rower's is 60 over the mean cycle. A rest is a long cycle, so give each piece its own file to keep
+  rests out of that.
+
+## What's proved, and what's tested
+These are proved for any one rower's samples, and any thresholds and sampling rate:
+- Noise around one threshold never splits a stroke: between the beginnings of any two, force has gone
+  below the low threshold and then above the high one.
+- Every sample above the high threshold is in exactly one stroke.
+- Every whole stroke is measured. Every other has a reason, and no measurement.
+- Jitter that changes a step by less than half a period neither looks like a gap nor hides one.
+- No impulse and no cycle covers any time in a gap.
+- A stroke's start, end, peak, impulse and cycle are as described above, with the crossings rounded
+  down to a microsecond.
+- The totals and counts behind the averages are those of the strokes that count, and would be the
+  same without the others.
+
+Reading the files and options, keeping rowers apart, dividing and rounding the figures, and the text
+of the report, including the times that it gives for a gap, are only tested. So is that the program
+doesn't crash. The tests compare the report's figures with a separate model on generated recordings,
+and run two hours of an eight at 100 Hz, which takes about a second and 100 MB.
