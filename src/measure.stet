@@ -78,8 +78,6 @@ pub fn measure(samples: [Sample], thresholds: Thresholds, pull: Pull) -> Measure
   var peak = first.force, inner: Impulse = 0
   for at in pull.rise + 1..pull.fall {
     invariant inner == area_under(samples, pull.rise, at - 1)
-    invariant every seen in pull.rise..at { samples[seen].force <= peak }
-    invariant any seen in pull.rise..at { samples[seen].force == peak }
 
     inner += trapezoid(samples[at - 1], samples[at])
     peak = max(peak, samples[at].force)

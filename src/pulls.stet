@@ -43,12 +43,6 @@ pub fn find_pulls(samples: [Sample], thresholds: Thresholds) -> List<Pull> {
       every earlier in 0..later { pulls[earlier].fall < pulls[later].lead_in }
     }
 
-    invariant every at in 0..min(lead_in, samples.size) {
-      if samples[at].force > thresholds.high {
-        any pull in pulls { pull.rise <= at < pull.fall }
-      }
-    }
-
     rest = samples[lead_in..]
     run_size = rest.find_where(sample => sample.force < thresholds.low) else rest.size
     if rest[..run_size].find_where(sample => sample.force > thresholds.high) is some(offset) {

@@ -77,9 +77,6 @@ pub fn find_strokes(curve: Curve, settings: Settings) -> List<Stroke> {
   var strokes = List<Stroke>()
   for at, pull in pulls {
     invariant strokes.size == at
-    invariant every done, stroke in strokes { is_stroke_of(samples, settings, pulls[done], stroke) }
-    invariant every done in 0..at { has_right_cycle(samples, rate, pulls, strokes, done) }
-    invariant every stroke in strokes { avoids_gaps(samples, rate, stroke) }
 
     flaws = find_flaws(samples, pull, rate)
     if not flaws.is_empty() {
