@@ -2,8 +2,8 @@
 import ./flaws { Flaw, find_flaws, is_whole }
 import ./gaps { SamplingRate, find_gaps, is_gap, is_unbroken }
 import ./measure { Measurement, is_measurement_of }
-import ./pulls { Pull, Thresholds, find_pulls, is_pull }
-import ./samples { Curve, Sample, Seconds, Timestamp, is_in_order }
+import ./pulls { Pull, Thresholds, find_pulls }
+import ./samples { Curve, Sample, Seconds, Timestamp }
 
 pub data Settings { thresholds: Thresholds, rate: SamplingRate }
 
