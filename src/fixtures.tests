@@ -10,7 +10,7 @@ pub fn curve_of(readings: Str) -> Curve {
   for at, word in readings.words().list() {
     if word == "_" { continue }
     force = Newtons.read(word) else panic("a reading is a number or _")
-    expect curve.add(Sample { time: Seconds(at), force })
+    expect curve.add(Seconds(at), force)
   }
 
   curve

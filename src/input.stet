@@ -67,11 +67,10 @@ fn read_time(text: Str) -> Timestamp? { Timestamp.of(try read_number<Seconds>(te
 fn read_force(text: Str) -> Force? { Force.of(try read_number<Newtons>(text)) }
 
 // Returns none if the sensor had no reading at that time.
-fn read_sample(time_cell: Str, force_cell: Str) -> Sample? {
-  time = read_time(time_cell) else fail Problem.bad_time
-  if force_cell.is_empty() or force_cell.equals_no_case_ascii("nan") { return none }
-  force = read_force(force_cell) else fail Problem.bad_force
-  Sample { time, force }
+fn read_force_cell(cell: Str) -> Force? {
+  if cell.is_empty() or cell.equals_no_case_ascii("nan") { return none }
+  force = read_force(cell) else fail Problem.bad_force
+  force
 }
 
 pub unique type Reader {
@@ -113,8 +112,9 @@ fn Reader.add_row(edit self) {
 
   edit recording =
     @recordings.get_or_insert_by(rower_id, () => Recording { rower_id, rower, curve: Curve() })
-  sample = read_sample(cells[header.time].trim(), cells[header.force].trim()) else return
-  if not recording.curve.add(sample) { fail Problem.out_of_order(rower) }
+  time = read_time(cells[header.time].trim()) else fail Problem.bad_time
+  force = read_force_cell(cells[header.force].trim())
+  if not recording.curve.add(time, force) { fail Problem.out_of_order(rower) }
 }
 
 // Returns the recordings in the order that their rowers first appeared.

@@ -63,9 +63,10 @@ test "a bad row is refused with its line" {
   expect outcome("time,force\n1,\"2\n2,3") == "line 2: a quote isn't closed"
 }
 
-test "a time that repeats or goes back is refused" {
+test "a time that repeats or goes back is refused, even if either row has no force" {
   time = each("2", "1")
-  expect outcome("time,rower,force\n2,Ann,0\n{time},Ann,0")
+  (first, second) = (each("0", "", "NaN"), each("0", "", "NaN"))
+  expect outcome("time,rower,force\n2,Ann,{first}\n{time},Ann,{second}")
     == "line 3: the time isn't later than that of the reading before it for Ann"
 }
 

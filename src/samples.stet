@@ -10,8 +10,10 @@ pub type Force = Newtons where -1_000_000_000 <= it <= 1_000_000_000
 
 pub data Sample { time: Timestamp, force: Force }
 
-pub type Curve { pub readonly samples: List<Sample> }
+// `latest` is the last time that the sensor reported, whether or not it had a force then.
+pub type Curve { pub readonly samples: List<Sample>, pub readonly latest: Timestamp? }
   claim is_in_order(@samples)
+  claim every sample in @samples { @latest is some(time) and sample.time <= time }
 
 pub spec fn is_in_order(samples: [Sample]) -> Bool {
   every later in 0..samples.size {
@@ -19,23 +21,32 @@ pub spec fn is_in_order(samples: [Sample]) -> Bool {
   }
 }
 
-pub fn Curve.new() -> Curve { Curve { samples: [] } }
+pub fn Curve.new() -> Curve { Curve { samples: [], latest: none } }
 
-// Returns false, and adds nothing, unless the sample is later than all the others.
-pub fn Curve.add(edit self, sample: Sample) -> Bool {
-  claim result == (old @samples).all(earlier => earlier.time < sample.time)
-  claim @samples == if result { old @samples + [sample] } else { old @samples }
+// Returns false, and changes nothing, unless the time is later than all the others. If the sensor
+// had no force then, the time moves on but there's no sample.
+pub fn Curve.add(edit self, time: Timestamp, reading: Force?) -> Bool {
+  claim result == if old @latest is some(before) { before < time } else { true }
+  claim if result { (old @samples).all(earlier => earlier.time < time) }
+  claim @latest == if result { time } else { old @latest }
+  claim @samples
+    == if result and reading is some(force) {
+      old @samples + [Sample { time, force }]
+    } else {
+      old @samples
+    }
 
-  if @samples.last() is some(latest) and latest.time >= sample.time { return false }
-  @samples.push(sample)
+  if @latest is some(before) and before >= time { return false }
+  @latest = time
+  if reading is some(force) { @samples.push(Sample { time, force }) }
   true
 }
 
 test "a curve only goes forward in time" {
   var curve = Curve()
-  expect curve.add(Sample { time: 1, force: 5 })
-  expect not curve.add(Sample { time: 1, force: 6 })
-  expect not curve.add(Sample { time: 0.5, force: 7 })
-  expect curve.add(Sample { time: 1.000001, force: 8 })
+  expect curve.add(1, 5)
+  expect not curve.add(1, 6)
+  expect not curve.add(0.5, 7)
+  expect curve.add(1.000001, 8)
   expect curve.samples.map(sample => sample.force) == [5, 8]
 }
