@@ -1,7 +1,7 @@
 // The reasons to leave a stroke out. A pull can be trusted only if it was watched without a break,
 // from a sample below the low threshold to the next one. That includes its lead-in: if samples are
 // missing there, the pull may have begun unseen and then dipped.
-import ./gaps { Gap, SamplingRate, find_gaps, is_unbroken }
+import ./gaps { Gap, SamplingRate, find_gaps, gaps_between, is_unbroken }
 import ./pulls { Pull }
 import ./samples { Sample }
 
@@ -14,8 +14,22 @@ pub spec fn is_whole(samples: [Sample], pull: Pull, rate: SamplingRate) -> Bool 
     and is_unbroken(samples, pull.lead_in - 1, pull.fall, rate)
 }
 
+// The flaws are all that's wrong with the pull, once each, and nothing else.
+pub spec fn are_flaws_of(samples: [Sample], pull: Pull, rate: SamplingRate, flaws: [Flaw]) -> Bool {
+  first = if pull.lead_in == 0 { 0 } else { pull.lead_in - 1 }
+  last = if pull.fall == samples.size { pull.fall - 1 } else { pull.fall }
+  real_gaps = gaps_between(samples, first, last, rate)
+  flaws.count_of(:cut_by_start) == (if pull.lead_in == 0 { 1 } else { 0 })
+    and flaws.count_of(:cut_by_end) == (if pull.fall == samples.size { 1 } else { 0 })
+    and flaws.count(flaw => flaw is :gaps(_)) == (if real_gaps.size > 0 { 1 } else { 0 })
+    and every flaw in flaws {
+      if flaw is :gaps(named) { named == real_gaps }
+    }
+}
+
 pub fn find_flaws(samples: [Sample], pull: Pull, rate: SamplingRate) -> List<Flaw> {
   require pull.fall <= samples.size
+  claim are_flaws_of(samples, pull, rate, result)
   claim result.is_empty() == is_whole(samples, pull, rate)
   claim result.has(:cut_by_start) == (pull.lead_in == 0)
   claim result.has(:cut_by_end) == (pull.fall == samples.size)

@@ -12,6 +12,9 @@ pub data Gap { from: Timestamp, to: Timestamp }
 const longest_step = 1_500_000_000_000
 
 pub fn is_gap(before: Sample, after: Sample, rate: SamplingRate) -> Bool {
+  claim result
+    == (2 * (after.time.units - before.time.units) * rate.units > 3 * 1_000_000 * 1_000_000)
+
   i128((after.time - before.time).units) * rate.units > longest_step
 }
 
@@ -35,17 +38,43 @@ pub spec fn is_unbroken(samples: [Sample], first: Int, last: Int, rate: Sampling
     and every at in first..last { not is_gap(samples[at], samples[at + 1], rate) }
 }
 
-// Lists the gaps from the sample at `first` to the one at `last`.
+// The gaps from the sample at `first` to the one at `last`, in order.
+pub spec fn gaps_between(samples: [Sample], first: Int, last: Int, rate: SamplingRate) -> [Gap] {
+  if not (0 <= first < last < samples.size) { return [] }
+  (before, after) = (samples[last - 1], samples[last])
+  gaps_between(samples, first, last - 1, rate)
+    + if is_gap(before, after, rate) { [Gap { from: before.time, to: after.time }] } else { [] }
+}
+
 pub fn find_gaps(samples: [Sample], first: Size, last: Int, rate: SamplingRate) -> List<Gap> {
   require last < samples.size
+  claim result == gaps_between(samples, first, last, rate)
   claim result.is_empty() == is_unbroken(samples, first, last, rate)
 
   var gaps = List<Gap>()
   for at in first..last {
+    invariant gaps == gaps_between(samples, first, at, rate)
+
     if is_gap(samples[at], samples[at + 1], rate) {
       gaps.push(Gap { from: samples[at].time, to: samples[at + 1].time })
     }
   }
 
   gaps
+}
+
+// A gap is listed just if it's the step between two neighboring samples there, and that's too long.
+pub proof fn listed_gaps_are_the_real_ones(
+  samples: [Sample],
+  first: Int,
+  last: Int,
+  rate: SamplingRate,
+  gap: Gap,
+) {
+  require 0 <= first and last < samples.size
+  claim gaps_between(samples, first, last, rate).has(gap) == any at in first..last {
+    gap.from == samples[at].time
+      and gap.to == samples[at + 1].time
+      and is_gap(samples[at], samples[at + 1], rate)
+  }
 }

@@ -1,6 +1,6 @@
 // Splits a curve into strokes, and either measures each one or says why it's left out.
-import ./flaws { Flaw, find_flaws, is_whole }
-import ./gaps { SamplingRate, find_gaps, is_gap, is_unbroken }
+import ./flaws { Flaw, are_flaws_of, find_flaws, is_whole }
+import ./gaps { Gap, SamplingRate, find_gaps, is_gap, is_unbroken }
 import ./measure { Measurement, is_measurement_of }
 import ./pulls { Pull, Thresholds, find_pulls }
 import ./samples { Curve, Sample, Seconds, Timestamp }
@@ -15,12 +15,15 @@ pub type Stroke =
   | counted(Measurement, cycle: Seconds?)
   | left_out(seen_at: Timestamp, flaws: List<Flaw>)
 
-// The stroke is the pull's measurement if the pull is whole, and has a reason if it isn't.
+// The stroke is the pull's measurement if the pull is whole, and has its true reasons if it isn't.
 spec fn is_stroke_of(samples: [Sample], settings: Settings, pull: Pull, stroke: Stroke) -> Bool {
   match stroke {
     :counted(found, _) => is_whole(samples, pull, settings.rate)
       and is_measurement_of(samples, settings.thresholds, pull, found)
-    :left_out(_, flaws) => not is_whole(samples, pull, settings.rate) and flaws.size > 0
+    :left_out(seen_at, flaws) => not is_whole(samples, pull, settings.rate)
+      and flaws.size > 0
+      and are_flaws_of(samples, pull, settings.rate, flaws)
+      and samples.get(pull.rise)?.time == seen_at
   }
 }
 
@@ -61,6 +64,14 @@ spec fn avoids_gaps(samples: [Sample], rate: SamplingRate, stroke: Stroke) -> Bo
     }
 }
 
+// The stroke's reasons name the step after the sample at `at` as a gap.
+spec fn names_gap_after(samples: [Sample], at: Int, stroke: Stroke) -> Bool {
+  :left_out(_, flaws) = stroke else return false
+  0 <= at < samples.size - 1 and any flaw in flaws {
+    flaw is :gaps(gaps) and gaps.has(Gap { from: samples[at].time, to: samples[at + 1].time })
+  }
+}
+
 pub fn find_strokes(curve: Curve, settings: Settings) -> List<Stroke> {
   spec all_pulls = find_pulls(curve.samples, settings.thresholds)
   claim result.size == all_pulls.size
@@ -95,4 +106,16 @@ pub fn find_strokes(curve: Curve, settings: Settings) -> List<Stroke> {
   }
 
   strokes
+}
+
+// A gap that touches a pull is named in that stroke's reasons, whatever else is wrong with it.
+pub proof fn no_gap_in_a_pull_goes_unnamed(curve: Curve, settings: Settings, number: Int, at: Int) {
+  spec samples = curve.samples
+  spec pulls = find_pulls(samples, settings.thresholds)
+
+  require 0 <= number < pulls.size and 0 <= at < samples.size - 1
+  require pulls[number].rise - 1 <= at < pulls[number].fall
+  require is_gap(samples[at], samples[at + 1], settings.rate)
+
+  claim names_gap_after(samples, at, find_strokes(curve, settings)[number])
 }
