@@ -1,5 +1,5 @@
-// Compares every figure in the report with a model, which follows the spec a sample at a time in
-// floats and calls none of the real code.
+// Compares every figure and reason in the report with a model, which follows the spec a sample at a
+// time in floats and calls none of the real code.
 import random
 import ./pulls { Thresholds }
 
@@ -26,15 +26,38 @@ table Level | newtons: F64 {
 
 data Point { time: F64, force: F64 }
 
+// What there is to doubt since force was last seen below the low threshold.
+data Doubts { is_from_start: Bool = false, gaps: List<(F64, F64)> = [] }
+
+fn Doubts.reasons(self, is_pulling: Bool) -> List<Text> {
+  var reasons = List<Text>()
+  if @is_from_start { reasons.push("cut off by the start of the recording") }
+  if @gaps.size > 0 {
+    (from, to) = (@gaps[0].0.to_fixed(3), @gaps[@gaps.size - 1].1.to_fixed(3))
+    reasons.push(
+      if @gaps.size == 1 {
+        "gap from {from} to {to} s"
+      } else {
+        "{@gaps.size} gaps between {from} and {to} s"
+      }
+    )
+  }
+
+  if is_pulling { reasons.push("cut off by the end of the recording") }
+  reasons
+}
+
 data ModelStroke {
   start: F64,
   seen_at: F64,
-  is_flawed: Bool,
+  reasons: List<Text>,
   gaps_before: Int,
   peak: F64,
   impulse: F64,
   end: F64 = 0.0,
 }
+
+fn ModelStroke.counts(self) -> Bool { @reasons.is_empty() }
 
 fn meet(a: Point, b: Point, force: F64) -> Point {
   Point { time: a.time + (b.time - a.time) * (force - a.force) / (b.force - a.force), force }
@@ -43,11 +66,12 @@ fn meet(a: Point, b: Point, force: F64) -> Point {
 fn area(a: Point, b: Point) -> F64 { (a.force + b.force) / 2.0 * (b.time - a.time) }
 
 fn model_strokes(points: [Point]) -> List<ModelStroke> {
-  var found = List<ModelStroke>(), is_pulling = false, is_unsure = true, gaps_before = 0
+  var found = List<ModelStroke>(), is_pulling = false, gaps_before = 0
+  var doubts = Doubts { is_from_start: true }
   for at, point in points {
     before = points[max(at - 1, 0)]
     if point.time - before.time > 1.5 {
-      is_unsure = true
+      doubts.gaps.push((before.time, point.time))
       gaps_before += 1
     }
 
@@ -58,24 +82,33 @@ fn model_strokes(points: [Point]) -> List<ModelStroke> {
       stroke.end = end.time
       stroke.impulse += area(before, end)
       stroke.peak = max(stroke.peak, point.force)
-      stroke.is_flawed = is_unsure or is_pulling
+      stroke.reasons = doubts.reasons(is_pulling)
     } else if point.force > high {
       is_pulling = true
       start = if at == 0 { point } else { meet(before, point, high) }
       found.push(ModelStroke {
         start: start.time,
         seen_at: point.time,
-        is_flawed: true,
+        reasons: doubts.reasons(is_pulling),
         gaps_before,
         peak: point.force,
         impulse: area(start, point),
       })
     }
 
-    if point.force < low { is_unsure = false }
+    if point.force < low { doubts = Doubts {} }
   }
 
   found
+}
+
+fn count_gaps(points: [Point]) -> Int {
+  var count = 0
+  for at in 1..points.size {
+    if points[at].time - points[at - 1].time > 1.5 { count += 1 }
+  }
+
+  count
 }
 
 fn mean(values: [F64]) -> F64? {
@@ -103,6 +136,11 @@ fn expect_rower(lines: [Str], name: Str, points: [Point]) {
     return
   }
 
+  gap_count = count_gaps(points)
+  expect lines[heading].ends_with(
+    ": {points.size.with_noun("sample", "samples")}, {gap_count.with_noun("gap", "gaps")}"
+  )
+
   rest = lines[heading..]
   section = rest[..rest.find("") else panic("a blank line ends each section")]
   rows = section.filter(line => line.starts_with(" "))
@@ -112,15 +150,16 @@ fn expect_rower(lines: [Str], name: Str, points: [Point]) {
   var cycles = List<F64>()
   for at, stroke in expected {
     cells = rows[at].words().list()
-    expect rows[at].contains("left out: ") == stroke.is_flawed
-    if stroke.is_flawed {
+    expect rows[at].contains("left out: ") == not stroke.counts()
+    if not stroke.counts() {
+      expect cells[6..].join(" ") == "left out: {stroke.reasons.join("; ")}"
       expect_cells(cells, [F64(at + 1), stroke.seen_at, none, none, none, none])
       continue
     }
 
     var rate: F64? = none
     if expected.get(at - 1) is some(previous)
-        and not previous.is_flawed
+        and previous.counts()
         and previous.gaps_before == stroke.gaps_before {
       cycles.push(stroke.start - previous.start)
       rate = 60.0 / (stroke.start - previous.start)
@@ -130,7 +169,7 @@ fn expect_rower(lines: [Str], name: Str, points: [Point]) {
     expect_cells(cells, [F64(at + 1), stroke.start, duration, stroke.peak, stroke.impulse, rate])
   }
 
-  counted = expected.filter(stroke => not stroke.is_flawed)
+  counted = expected.filter(stroke => stroke.counts())
   summary = lines.last_where(line => line.starts_with(name)) else panic("a rower has averages")
   expect_cells(summary.words().list()[1..], [
     F64(counted.size),
