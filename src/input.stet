@@ -1,13 +1,8 @@
 // Reads one CSV file of readings, a line at a time, into a recording for each rower in it.
 import csv
 import unicode
-import ./samples { Curve, Force, Newtons, Sample, Seconds, Timestamp }
-
-// Whose readings these are. A name is the same rower's in any file and in any case, but a file with
-// no rower column is a rower of its own, since a.csv and A.csv may be two people's.
-pub type RowerId = named(Text) | of_file(Text)
-
-pub data Recording { rower_id: RowerId, rower: Text, curve: Curve }
+import ./recordings { Recording, Recordings, Row, RowerId }
+import ./samples { Force, Newtons, Seconds, Timestamp }
 
 pub type Problem =
   | not_csv(csv.ErrorKind)
@@ -77,7 +72,7 @@ pub unique type Reader {
   file_name: Text,
   rows: csv.LineReader,
   header: Header? = none,
-  recordings: Map<RowerId, Recording> = Map(),
+  recordings: Recordings = Recordings(),
 }
 
 // The file's name stands for the rower's if there's no rower column.
@@ -110,19 +105,15 @@ fn Reader.add_row(edit self) {
     :named(unicode.name_key(rower))
   }
 
-  edit recording =
-    @recordings.get_or_insert_by(rower_id, () => Recording { rower_id, rower, curve: Curve() })
   time = read_time(cells[header.time].trim()) else fail Problem.bad_time
   force = read_force_cell(cells[header.force].trim())
-  if not recording.curve.add(time, force) { fail Problem.out_of_order(rower) }
+  if not @recordings.add(Row { rower_id, time, force }, rower) { fail Problem.out_of_order(rower) }
 }
 
 // Returns the recordings in the order that their rowers first appeared.
 pub fn Reader.finish(take self) -> List<Recording> {
   if @rows.end() is :invalid(kind) { fail InputError.bad_line(@rows.error_line(), :not_csv(kind)) }
-  if @recordings.is_empty() { fail InputError.no_readings }
-
-  var recordings = List<Recording>()
-  for _, recording in take @recordings { recordings.push(recording) }
-  recordings
+  found = (take @recordings).into_list()
+  if found.is_empty() { fail InputError.no_readings }
+  found
 }

@@ -5,7 +5,7 @@ import ./averages { Averages, Mean }
 import ./figures { absent }
 import ./flaws { Flaw }
 import ./gaps { find_gaps }
-import ./input { Recording, RowerId }
+import ./recordings { Recording, RowerId }
 import ./samples { Seconds }
 import ./strokes { Settings, Stroke, find_strokes }
 

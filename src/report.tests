@@ -1,6 +1,7 @@
 // Compares every figure and reason in the report with a model, which follows the spec a sample at a
 // time in floats and calls none of the real code.
 import random
+import ./input
 import ./pulls { Thresholds }
 
 const low = 20.0
