@@ -1,7 +1,7 @@
 // Reads one CSV file of readings, a line at a time, into a recording for each rower in it.
 import csv
 import unicode
-import ./recordings { Recording, Recordings, Row, RowerId }
+import ./recordings { Recording, Recordings, Row, are_recordings_of }
 import ./samples { Force, Newtons, Seconds, Timestamp }
 
 pub type Problem =
@@ -38,6 +38,10 @@ pub fn InputError.message(self) -> Text {
 
 // Where each column is in a row.
 type Header { time: Size, force: Size, rower: Size?, width: Size }
+  claim @time < @width and @force < @width
+  claim if @rower is some(column) { column < @width }
+
+spec fn is_heading(cell: Str, name: Str) -> Bool { cell.trim().equals_no_case_ascii(name) }
 
 fn find_column(headings: [Text], name: Str) -> Size? {
   if headings.count(heading => heading.trim().equals_no_case_ascii(name)) > 1 {
@@ -48,6 +52,21 @@ fn find_column(headings: [Text], name: Str) -> Size? {
 }
 
 fn read_header(headings: [Text]) -> Header {
+  claim if succeeds {
+    result.width == headings.size
+      and is_heading(headings[result.time], "time")
+      and is_heading(headings[result.force], "force")
+  }
+
+  // A file's rowers are never lumped together if it has a column that tells them apart.
+  claim if succeeds {
+    if result.rower is some(column) {
+      is_heading(headings[column], "rower")
+    } else {
+      not headings.any(heading => is_heading(heading, "rower"))
+    }
+  }
+
   time = find_column(headings, "time") else fail Problem.missing_column("time")
   force = find_column(headings, "force") else fail Problem.missing_column("force")
   Header { time, force, rower: find_column(headings, "rower"), width: headings.size }
@@ -68,6 +87,38 @@ fn read_force_cell(cell: Str) -> Force? {
   force
 }
 
+// The file's name stands for the rower's if there's no rower column.
+fn Header.rower_in(self, cells: [Text], file_name: Str) -> Str {
+  proved require cells.size == @width
+
+  if @rower is some(column) { unicode.trim(cells[column]) } else { file_name }
+}
+
+fn Header.read_row(self, cells: [Text], file_name: Str) -> Row {
+  claim if succeeds {
+    cells.size == @width
+      and read_time(cells[@time].trim()) == result.time
+      and read_force_cell(cells[@force].trim()) == result.force
+  }
+
+  claim if succeeds {
+    match result.rower_id {
+      :named(key) => @rower is some(column) and key == unicode.name_key(unicode.trim(cells[column]))
+      :of_file(name) => @rower is none and name == file_name
+    }
+  }
+
+  if cells.size != @width { fail Problem.wrong_cell_count(@width, cells.size) }
+  rower = @rower_in(cells, file_name)
+  if rower.is_empty() { fail Problem.blank_rower }
+
+  Row {
+    rower_id: if @rower is none { :of_file(rower) } else { :named(unicode.name_key(rower)) },
+    time: read_time(cells[@time].trim()) else fail Problem.bad_time,
+    force: read_force_cell(cells[@force].trim()),
+  }
+}
+
 pub unique type Reader {
   file_name: Text,
   rows: csv.LineReader,
@@ -75,10 +126,39 @@ pub unique type Reader {
   recordings: Recordings = Recordings(),
 }
 
-// The file's name stands for the rower's if there's no rower column.
-pub fn Reader.new(file_name: Str) -> Reader { Reader { file_name, rows: csv.line_reader(',') } }
+pub fn Reader.new(file_name: Str) -> Reader {
+  claim result.file_name == file_name
+    and result.header is none
+    and result.recordings.rows.is_empty()
+
+  Reader { file_name, rows: csv.line_reader(',') }
+}
+
+// The row that the CSV reader has just finished was blank, or is now the header, or has been added.
+spec fn has_taken_row(before: Reader, after: Reader) -> Bool {
+  cells = after.rows.row
+  (had, has) = (before.recordings.rows, after.recordings.rows)
+  if cells.all(cell => cell.is_blank()) { return after.header == before.header and has == had }
+  header = before.header
+    else return read_header(cells) returns found and after.header == found and has == had
+
+  after.header == header
+    and header.read_row(cells, before.file_name) returns row
+    and has == had + [row]
+}
 
 pub fn Reader.add_line(edit self, line: [u8]) {
+  claim @file_name == old @file_name
+
+  // No line is passed over: it fails, or its row is taken, or its row goes on in the next line.
+  claim if succeeds {
+    if csv.LineReader.add_line returned :need_input {
+      @header == old @header and @recordings.rows == (old @recordings).rows
+    } else {
+      csv.LineReader.add_line returned :row and has_taken_row(old self, self)
+    }
+  }
+
   match @rows.add_line(line) {
     :row => @add_row() catch problem { fail InputError.bad_line(@rows.line, problem) }
     :need_input => {}
@@ -87,6 +167,8 @@ pub fn Reader.add_line(edit self, line: [u8]) {
 }
 
 fn Reader.add_row(edit self) {
+  claim if succeeds { has_taken_row(old self, self) }
+
   cells = @rows.row
   if cells.all(cell => cell.is_blank()) { return }
 
@@ -95,23 +177,18 @@ fn Reader.add_row(edit self) {
     return
   }
 
-  if cells.size != header.width { fail Problem.wrong_cell_count(header.width, cells.size) }
-  rower = if header.rower is some(column) { unicode.trim(cells[column]) } else { @file_name[..] }
-  if rower.is_empty() { fail Problem.blank_rower }
-
-  rower_id: RowerId = if header.rower is none {
-    :of_file(rower)
-  } else {
-    :named(unicode.name_key(rower))
-  }
-
-  time = read_time(cells[header.time].trim()) else fail Problem.bad_time
-  force = read_force_cell(cells[header.force].trim())
-  if not @recordings.add(Row { rower_id, time, force }, rower) { fail Problem.out_of_order(rower) }
+  row = header.read_row(cells, @file_name)
+  rower = header.rower_in(cells, @file_name)
+  if not @recordings.add(row, rower) { fail Problem.out_of_order(rower) }
 }
 
 // Returns the recordings in the order that their rowers first appeared.
 pub fn Reader.finish(take self) -> List<Recording> {
+  claim if succeeds { are_recordings_of((old @recordings).rows, result) }
+
+  // A last row that's never finished isn't passed over either.
+  claim if csv.LineReader.end returned :invalid(_) { fails }
+
   if @rows.end() is :invalid(kind) { fail InputError.bad_line(@rows.error_line(), :not_csv(kind)) }
   found = (take @recordings).into_list()
   if found.is_empty() { fail InputError.no_readings }
