@@ -4,7 +4,7 @@ import unicode
 import ./averages { Averages, Mean }
 import ./figures { absent }
 import ./flaws { Flaw }
-import ./gaps { find_gaps }
+import ./gaps { find_gaps, gaps_between }
 import ./recordings { Recording, RowerId }
 import ./samples { Seconds }
 import ./strokes { Settings, Stroke, find_strokes }
@@ -20,6 +20,12 @@ pub type Section {
 }
 
 pub fn Section.of(recording: Recording, file_name: Str, settings: Settings) -> Section {
+  spec count = recording.curve.samples.size
+  claim result.rower_id == recording.rower_id and result.rower == recording.rower
+  claim result.strokes == find_strokes(recording.curve, settings)
+  claim result.sample_count == count
+    and result.gap_count == gaps_between(recording.curve.samples, 0, count - 1, settings.rate).size
+
   samples = recording.curve.samples
   Section {
     rower_id: recording.rower_id,
@@ -94,12 +100,42 @@ fn reason(flaw: Flaw) -> Text {
 fn seconds(time: Seconds) -> Text { figures.seconds(Mean.single(time.units)) }
 
 // One rower's strokes from all the files.
-type Rower { name: Text, strokes: List<Stroke> = [] }
+type Rower { id: RowerId, name: Text, strokes: List<Stroke> = [] }
+
+// The strokes in this rower's own sections, in order.
+spec fn strokes_of(rower_id: RowerId, sections: [Section]) -> [Stroke] {
+  claim if sections.all(other => other.rower_id != rower_id) { result.is_empty() }
+
+  section = sections.last() else return []
+  strokes_of(rower_id, sections[..sections.size - 1])
+    + if section.rower_id == rower_id { section.strokes } else { [] }
+}
+
+// The rower has all of their own strokes, nobody else's, and the name from one of their sections.
+spec fn is_rower_in(sections: [Section], rower: Rower) -> Bool {
+  rower.strokes == strokes_of(rower.id, sections)
+    and any section in sections { section.rower_id == rower.id and section.rower == rower.name }
+}
 
 fn rowers_in(sections: [Section]) -> List<Rower> {
+  claim every rower in result { is_rower_in(sections, rower) }
+
+  // Everyone is listed, once.
+  claim every section in sections {
+    any rower in result { rower.id == section.rower_id }
+  }
+
+  claim every later in 0..result.size {
+    every earlier in 0..later { result[earlier].id != result[later].id }
+  }
+
   var rowers = Map<RowerId, Rower>()
-  for section in sections {
-    edit rower = rowers.get_or_insert(section.rower_id, Rower { name: section.rower })
+  for at, section in sections {
+    invariant every id, rower in rowers { rower.id == id and is_rower_in(sections[..at], rower) }
+    invariant every done in sections[..at] { rowers.has(done.rower_id) }
+
+    id = section.rower_id
+    edit rower = rowers.get_or_insert(id, Rower { id, name: section.rower })
     rower.strokes.extend(section.strokes)
   }
 
