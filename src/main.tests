@@ -1,5 +1,6 @@
 // These tests run the real main on a simulated machine.
 import server/scenarios { CommandResult, run_command, write_file }
+import ./model
 
 const options = "--low 2 --high 4 --rate 1"
 
@@ -114,4 +115,32 @@ test "a wrong command line is refused" with scenarios {
     expect outcome.exit_code == 2 and outcome.stdout == ""
     expect outcome.stderr.contains(message)
   })
+}
+
+fn expect_agreement(logs: [model.Log]) {
+  var practice = model.Practice(), command: Text = model.options
+  for at, log in logs {
+    write_file("{at}.csv", practice.record("{at}.csv", log))
+    command += " {at}.csv"
+  }
+
+  outcome = run_command(command)
+  if logs.find_where(log => log.rows.is_empty()) is some(at) {
+    expect outcome
+      == CommandResult { exit_code: 1, stderr: "strokes: {at}.csv: there are no readings\n" }
+    return
+  }
+
+  expect outcome.exit_code == 0 and outcome.stderr == ""
+  practice.expect_report(outcome.stdout)
+}
+
+type Logs = List<model.Log> where 1 <= it.size <= 3
+
+test "the report agrees with the model" (logs: Logs) with scenarios {
+  with_tool(() => expect_agreement(logs))
+}
+
+test "the report agrees with the model on long recordings" (seed: u64) with scenarios {
+  with_tool(() => expect_agreement(model.long_logs(seed)))
 }

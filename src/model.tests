@@ -1,0 +1,267 @@
+// A model of the whole command, which follows the spec a sample at a time in floats and calls none
+// of the real code. main.tests compares every figure and reason in the report with it.
+import random
+
+pub const options = "--low 20 --high 40 --rate 1"
+const low = 20.0
+const high = 40.0
+
+pub table Step | seconds: F64 {
+  early        | 0.625
+  due          | 1.0
+  late         | 1.25
+  latest       | 1.5
+  gap          | 1.625
+}
+
+pub table Level | newtons: F64 {
+  backward      | -7.5
+  slack         | 11.0
+  at_low        | 20.0
+  between       | 31.0
+  at_high       | 40.0
+  firm          | 47.25
+  hard          | 303.0
+}
+
+data Point { time: F64, force: F64 }
+
+// What there is to doubt since force was last seen below the low threshold.
+data Doubts { is_from_start: Bool = false, gaps: List<(F64, F64)> = [] }
+
+fn Doubts.reasons(self, is_pulling: Bool) -> List<Text> {
+  var reasons = List<Text>()
+  if @is_from_start { reasons.push("cut off by the start of the recording") }
+  if @gaps.size > 0 {
+    (from, to) = (@gaps[0].0.to_fixed(3), @gaps[@gaps.size - 1].1.to_fixed(3))
+    reasons.push(
+      if @gaps.size == 1 {
+        "gap from {from} to {to} s"
+      } else {
+        "{@gaps.size} gaps between {from} and {to} s"
+      }
+    )
+  }
+
+  if is_pulling { reasons.push("cut off by the end of the recording") }
+  reasons
+}
+
+data ModelStroke {
+  start: F64,
+  seen_at: F64,
+  reasons: List<Text>,
+  gaps_before: Int,
+  peak: F64,
+  impulse: F64,
+  end: F64 = 0.0,
+}
+
+fn ModelStroke.counts(self) -> Bool { @reasons.is_empty() }
+
+fn meet(a: Point, b: Point, force: F64) -> Point {
+  Point { time: a.time + (b.time - a.time) * (force - a.force) / (b.force - a.force), force }
+}
+
+fn area(a: Point, b: Point) -> F64 { (a.force + b.force) / 2.0 * (b.time - a.time) }
+
+fn model_strokes(points: [Point]) -> List<ModelStroke> {
+  var found = List<ModelStroke>(), is_pulling = false, gaps_before = 0
+  var doubts = Doubts { is_from_start: true }
+  for at, point in points {
+    before = points[max(at - 1, 0)]
+    if point.time - before.time > 1.5 {
+      doubts.gaps.push((before.time, point.time))
+      gaps_before += 1
+    }
+
+    if is_pulling {
+      edit stroke = found[found.size - 1]
+      is_pulling = point.force >= low
+      end = if is_pulling { point } else { meet(before, point, low) }
+      stroke.end = end.time
+      stroke.impulse += area(before, end)
+      stroke.peak = max(stroke.peak, point.force)
+      stroke.reasons = doubts.reasons(is_pulling)
+    } else if point.force > high {
+      is_pulling = true
+      start = if at == 0 { point } else { meet(before, point, high) }
+      found.push(ModelStroke {
+        start: start.time,
+        seen_at: point.time,
+        reasons: doubts.reasons(is_pulling),
+        gaps_before,
+        peak: point.force,
+        impulse: area(start, point),
+      })
+    }
+
+    if point.force < low { doubts = Doubts {} }
+  }
+
+  found
+}
+
+fn count_gaps(points: [Point]) -> Int {
+  var count = 0
+  for at in 1..points.size {
+    if points[at].time - points[at - 1].time > 1.5 { count += 1 }
+  }
+
+  count
+}
+
+fn mean(values: [F64]) -> F64? {
+  if values.is_empty() { none } else { values.sum() / F64(values.size) }
+}
+
+// A cell may be out by half of its last place, and a little more since crossings are in
+// microseconds.
+fn expect_cells(cells: [Str], expected: [F64?]) {
+  for at, figure in expected {
+    value = figure else {
+      expect cells[at] == "-"
+      continue
+    }
+
+    places = cells[at].cut('.').1?.size else 0
+    shown = cells[at].to_float() else panic("the cell isn't a number")
+    expect (shown - value).abs() * F64(10).powi(places) <= 0.505
+  }
+}
+
+// One rower's readings in one file.
+data ModelRecording { rower: Text, title: Text, points: List<Point> = [], time: F64 = -3.0 }
+
+// One rower's strokes and cycles from all the files.
+data ModelRower { name: Text, strokes: List<ModelStroke> = [], cycles: List<F64> = [] }
+
+// Checks a recording's part of the report, and adds its strokes and cycles to its rower's.
+fn expect_section(lines: [Str], recording: ModelRecording, edit rower: ModelRower) {
+  samples = recording.points.size.with_noun("sample", "samples")
+  gaps = count_gaps(recording.points).with_noun("gap", "gaps")
+  expect lines[0] == "{recording.title}: {samples}, {gaps}"
+
+  rows = lines.filter(line => line.starts_with(" "))
+  expected = model_strokes(recording.points)
+  expect rows.size == expected.size
+  rower.strokes.extend(expected)
+
+  for at, stroke in expected {
+    cells = rows[at].words().list()
+    expect rows[at].contains("left out: ") == not stroke.counts()
+    if not stroke.counts() {
+      expect cells[6..].join(" ") == "left out: {stroke.reasons.join("; ")}"
+      expect_cells(cells, [F64(at + 1), stroke.seen_at, none, none, none, none])
+      continue
+    }
+
+    var rate: F64? = none
+    if expected.get(at - 1) is some(previous)
+        and previous.counts()
+        and previous.gaps_before == stroke.gaps_before {
+      rower.cycles.push(stroke.start - previous.start)
+      rate = 60.0 / (stroke.start - previous.start)
+    }
+
+    duration = stroke.end - stroke.start
+    expect_cells(cells, [F64(at + 1), stroke.start, duration, stroke.peak, stroke.impulse, rate])
+  }
+}
+
+fn expect_averages(line: Str, rower: ModelRower) {
+  cells = line.words().list()
+  counted = rower.strokes.filter(stroke => stroke.counts())
+  expect cells[0] == rower.name
+  expect_cells(cells[1..], [
+    F64(counted.size),
+    F64(rower.strokes.size - counted.size),
+    mean(counted.map(stroke => stroke.end - stroke.start)),
+    mean(counted.map(stroke => stroke.peak)),
+    mean(counted.map(stroke => stroke.impulse)),
+    mean(rower.cycles).map(cycle => 60.0 / cycle),
+  ])
+}
+
+// Two of these are the same rower.
+pub table Spelling | written: Str {
+  bow              | "Bow"
+  loud_bow         | "BOW"
+  bowman           | "Bowman"
+  two              | "two"
+}
+
+pub type Reading = force(Level) | blank | nan
+pub type Layout = time_first | rower_first | no_rower
+pub data Log { layout: Layout, rows: List<(Spelling, Step, Reading)> }
+
+// Generated lists are mostly too short to have several whole strokes in a row.
+pub fn long_logs(seed: u64) -> List<Log> {
+  var rng = random.new(seed)
+  readings = Level.all.flat_map(level => List.filled(3, Reading.force(level))) + [:blank, :nan]
+  List.filled_by(3, _ => Log {
+    layout: Layout.all[rng.below(Layout.all.size)],
+    rows: List.filled_by(
+      500,
+      _ => (
+        Spelling.all[rng.below(Spelling.all.size)],
+        Step.all[rng.below(Step.all.size)],
+        readings[rng.below(readings.size)],
+      ),
+    ),
+  })
+}
+
+fn Layout.line(self, time: Str, rower: Str, force: Str) -> Text {
+  match self {
+    :time_first => "{time},{rower},{force}\n"
+    :rower_first => "{rower},{force},{time}\n"
+    :no_rower => "{force},{time}\n"
+  }
+}
+
+pub type Practice { recordings: List<ModelRecording> = [] }
+
+pub fn Practice.new() -> Practice { Practice {} }
+
+// Returns the file's contents, and remembers what's in them.
+pub fn Practice.record(edit self, file_name: Str, log: Log) -> Text {
+  var contents = log.layout.line("time", "rower", "force")
+  var recordings = Map<Text, ModelRecording>()
+  for (spelling, step, reading) in log.rows {
+    rower = if log.layout is :no_rower { file_name } else { spelling.written }
+    title: Text = if log.layout is :no_rower { file_name } else { "{rower} in {file_name}" }
+    edit own = recordings.get_or_insert(rower.lower_ascii(), ModelRecording { rower, title })
+    own.time += step.seconds
+    if reading is :force(level) {
+      own.points.push(Point { time: own.time, force: level.newtons })
+    }
+
+    force = match reading {
+      :force(level) => "{level.newtons}"
+      :blank => ""
+      :nan => "NaN"
+    }
+
+    contents += log.layout.line("{own.time}", rower, force)
+  }
+
+  @recordings.append(recordings.values())
+  contents
+}
+
+pub fn Practice.expect_report(self, report: Str) {
+  parts = report.split_text("\n\n").list()
+  expect parts.size == @recordings.size + 1
+
+  var rowers = Map<Text, ModelRower>()
+  for at, recording in @recordings {
+    name = recording.rower
+    edit rower = rowers.get_or_insert(name.lower_ascii(), ModelRower { name })
+    expect_section(parts[at].lines(), recording, edit rower)
+  }
+
+  averages = parts[@recordings.size].lines()[2..]
+  expect averages.size == rowers.size
+  for at, rower in rowers.values() { expect_averages(averages[at], rower) }
+}
