@@ -1,3 +1,5 @@
+import ./measure { Measurement, newton_second }
+
 test "only the strokes that count are averaged" {
   found = Averages.of([
     :left_out(0, [:cut_by_start]),
@@ -7,15 +9,25 @@ test "only the strokes that count are averaged" {
   ])
 
   expect found == Averages {
-    duration: Mean { total: 1_500_000, count: 2 },
-    peak: Mean { total: 700_000_000, count: 2 },
-    impulse: Mean { total: 30, count: 2 },
-    cycle: Mean { total: 3_000_000, count: 1 },
+    duration: Mean.of([1_000_000, 500_000]),
+    peak: Mean.of([300_000_000, 400_000_000]),
+    impulse: Mean.of([10, 20]),
+    cycle: Mean.of([3_000_000]),
   }
 }
 
 test "there may be nothing to average" {
-  empty = Mean { total: 0, count: 0 }
+  empty = Mean.of([])
   expect Averages.of([:left_out(0, [:cut_by_start])])
     == Averages { duration: empty, peak: empty, impulse: empty, cycle: empty }
+}
+
+// One recording can't hold two such strokes, but a rower may have any number of files.
+test "the largest impulses can be averaged, though their total is beyond 128 bits" {
+  sign = each(1, -1)
+  impulse = i128(sign) * 1_999_999_999_998 * 1_000_000_000 * newton_second
+  found = Measurement { start: -1_000_000_000_000, end: 1_000_000_000_000, peak: 1, impulse }
+
+  mean = Averages.of(List.filled(50_000, Stroke.counted(found, none))).impulse
+  expect (mean.floor, mean.remainder, mean.count) == (impulse, 0, 50_000)
 }

@@ -1,9 +1,10 @@
 // Measures one whole pull. Force is taken to run in a straight line from each sample to the next.
+import ./means { Amount }
 import ./pulls { Pull, Thresholds, is_pull }
 import ./samples { Force, Sample, Seconds, Timestamp, is_in_order }
 
 // An impulse counts half micronewton-microseconds, so that trapezoids add up with no rounding.
-pub type Impulse = i128
+pub type Impulse = Amount
 pub const newton_second = 2_000_000_000_000
 
 pub data Measurement { start: Timestamp, end: Timestamp, peak: Force, impulse: Impulse }
@@ -33,12 +34,18 @@ spec fn is_crossing(before: Sample, after: Sample, level: Force, time: Timestamp
 
 fn trapezoid(left: Sample, right: Sample) -> Impulse {
   claim result == area_between(left, right)
+  claim if left.time <= right.time { result.abs() <= largest_area(left, right) }
 
   i128((left.force + right.force).units) * (right.time - left.time).units
 }
 
 spec fn area_between(left: Sample, right: Sample) -> Int {
   (left.force.units + right.force.units) * (right.time.units - left.time.units)
+}
+
+// The area if force were at its limit for the whole time. This is why an impulse can't overflow.
+spec fn largest_area(left: Sample, right: Sample) -> Int {
+  2 * 1_000_000_000_000_000 * (right.time.units - left.time.units)
 }
 
 // The area under the samples from the one at `first` to the one at `last`.
@@ -78,6 +85,7 @@ pub fn measure(samples: [Sample], thresholds: Thresholds, pull: Pull) -> Measure
   var peak = first.force, inner: Impulse = 0
   for at in pull.rise + 1..pull.fall {
     invariant inner == area_under(samples, pull.rise, at - 1)
+    invariant inner.abs() <= largest_area(first, samples[at - 1])
 
     inner += trapezoid(samples[at - 1], samples[at])
     peak = max(peak, samples[at].force)

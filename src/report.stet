@@ -1,10 +1,11 @@
 // Builds the coach's report from recordings.
 import printf
 import unicode
-import ./averages { Averages, Mean }
+import ./averages { Averages }
 import ./figures { absent }
 import ./flaws { Flaw }
 import ./gaps { find_gaps, gaps_between }
+import ./means { Mean }
 import ./recordings { Recording, RowerId }
 import ./samples { Seconds }
 import ./strokes { Settings, Stroke, find_strokes }
