@@ -40,6 +40,7 @@ pub fn Averages.of(strokes: [Stroke]) -> Averages {
   claim result.cycle.count == strokes.count(stroke => stroke is :counted(_, some(_)))
   claim result.cycle.total()
     == strokes.sum(stroke => if stroke is :counted(_, some(cycle)) { cycle.units } else { 0 })
+  claim result.cycle.fits_in_int()
 
   Averages {
     duration: Mean.of(strokes.filter_map(duration_of)),

@@ -13,9 +13,14 @@ pub fn seconds(time: Mean) -> Text { shown(time.in_steps_of(million / 1000), 3) 
 pub fn newtons(force: Mean) -> Text { shown(force.in_steps_of(million / 10), 1) }
 pub fn newton_seconds(impulse: Mean) -> Text { shown(impulse.in_steps_of(newton_second / 10), 1) }
 
-pub fn per_minute(cycle: Mean) -> Text { shown(tenths_per_minute(cycle), 1) }
+pub fn per_minute(cycle: Mean) -> Text {
+  proved require cycle.fits_in_int()
+
+  shown(tenths_per_minute(cycle), 1)
+}
 
 fn tenths_per_minute(cycle: Mean) -> i128? {
+  proved require cycle.fits_in_int()
   claim if cycle.total() > 0 {
     result is some(tenths) and is_nearest(tenths, 10 * cycle.count * 60_000_000, cycle.total())
   }

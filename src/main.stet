@@ -1,4 +1,6 @@
 // strokes --high NEWTONS --low NEWTONS --rate HZ FILE...
+must not panic
+
 import cli
 import io
 import system

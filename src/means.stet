@@ -10,6 +10,9 @@ pub type Mean { pub readonly floor: Amount, pub readonly remainder: Size, pub re
 
 pub spec fn Mean.total(self) -> Int { @floor * @count + @remainder }
 
+// Such a mean's total does fit in 128 bits.
+pub spec fn Mean.fits_in_int(self) -> Bool { Int.min_value() <= @floor <= Int.max_value() }
+
 pub fn Mean.single(value: Amount) -> Mean { Mean { floor: value, remainder: 0, count: 1 } }
 
 pub fn Mean.of(values: [Amount]) -> Mean {
