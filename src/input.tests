@@ -76,3 +76,11 @@ test "a damaged file is read or refused, with no crash" (position: u16, new_byte
   if new_byte is some(byte) { contents[at] = byte } else { contents.truncate(at) }
   expect not outcome(contents).is_empty()
 }
+
+test "a time or a force may be at its limit, but no further" {
+  sign = each("", "-")
+  expect outcome("time,force\n{sign}1e12,{sign}1e9")
+    == "oar.csv: {sign}1000000000@{sign}1000000000000"
+  expect read_file("time,force\n{sign}1000000000000.000001,0") fails :bad_line(2, :bad_time)
+  expect read_file("time,force\n0,{sign}1000000000.000001") fails :bad_line(2, :bad_force)
+}

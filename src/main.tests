@@ -1,6 +1,7 @@
 // These tests run the real main on a simulated machine.
 import server/scenarios { CommandResult, run_command, write_file }
 import ./model
+import ./samples { Seconds }
 
 const options = "--low 2 --high 4 --rate 1"
 
@@ -143,4 +144,69 @@ test "the report agrees with the model" (logs: Logs) with scenarios {
 
 test "the report agrees with the model on long recordings" (seed: u64) with scenarios {
   with_tool(() => expect_agreement(model.long_logs(seed)))
+}
+
+// Returns the rows of figures, with single spaces, for forces that are `step` apart from `start`.
+fn figures_for(settings: Str, start: Seconds, step: Seconds, forces: [Int]) -> List<Text> {
+  var contents = "time,force\n", time = start
+  for force in forces {
+    contents += "{time},{force}\n"
+    time += step
+  }
+
+  write_file("a.csv", contents)
+  outcome = run_command("{settings} a.csv")
+  expect outcome.exit_code == 0 and outcome.stderr == ""
+  rows = outcome.stdout.lines().filter(line => line.starts_with(" ") or line.starts_with("a.csv "))
+  rows.map(line => line.words().list().join(" "))
+}
+
+const most = 1_000_000_000
+
+// The figures in the next three tests were worked out separately, in exact fractions.
+test "the largest forces, at the earliest time and the slowest rate" with scenarios {
+  with_tool(() => {
+    settings = "--low 0 --high 999999999.999999 --rate 0.000001"
+    forces = [-most, most, most, -most, most, -most]
+    expect figures_for(settings, -1_000_000_000_000, 1_500_000, forces) == [
+      "1 -999998500000.000 2250000.000 1000000000.0 1875000000001000.0 -",
+      "2 -999994000000.000 750000.000 1000000000.0 375000000001000.0 0.0",
+      "a.csv 2 0 1500000.000 1000000000.0 1125000000001000.0 0.0",
+    ]
+  })
+}
+
+test "the most negative forces, at the latest time" with scenarios {
+  with_tool(() => {
+    settings = "--low=-999999999.999999 --high=-999999999.5 --rate 0.000001"
+    forces = [-most, 1 - most, 1 - most, -most, 1 - most, -most]
+    expect figures_for(settings, 999_992_500_000, 1_500_000, forces) == [
+      "1 999993250000.000 3749998.500 -999999999.0 -3749998497187500.0 -",
+      "2 999997750000.000 2249998.500 -999999999.0 -2249998498687500.0 0.0",
+      "a.csv 2 0 2999998.500 -999999999.0 -2999998497937500.0 0.0",
+    ]
+  })
+}
+
+test "the widest thresholds, with samples a microsecond apart" with scenarios {
+  with_tool(() => {
+    settings = "--low=-999999999.999999 --high 999999999.999999 --rate 1500000"
+    forces = [-most, most, most, -most, most, -most]
+    expect figures_for(settings, 999_999_999_999.999995, 0.000001, forces) == [
+      "1 1000000000000.000 0.000 1000000000.0 2000.0 -",
+      "2 1000000000000.000 0.000 1000000000.0 1000.0 20000000.0",
+      "a.csv 2 0 0.000 1000000000.0 1500.0 20000000.0",
+    ]
+  })
+}
+
+test "the longest gap, at the fastest rate" with scenarios {
+  with_tool(() => {
+    settings = "--low 0 --high 1 --rate 9223372036854.775807"
+    expect figures_for(settings, -1_000_000_000_000, 2_000_000_000_000, [most, -most]) == [
+      "1 -1000000000000.000 - - - - left out: cut off by the start of the recording; "
+        + "gap from -1000000000000.000 to 1000000000000.000 s",
+      "a.csv 0 1 - - - -",
+    ]
+  })
 }
