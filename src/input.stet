@@ -1,5 +1,6 @@
 // Reads one CSV file of readings, a line at a time, into a recording for each rower in it.
 import csv
+import decimal
 import unicode
 import ./recordings { Recording, Recordings, Row, are_recordings_of }
 import ./samples { Force, Newtons, Seconds, Timestamp }
@@ -74,7 +75,25 @@ fn read_header(headings: [Text]) -> Header {
 
 // Loggers often print floats in full, as in 0.30000000000000004, so extra places are rounded.
 fn read_number<D: Decimal>(text: Str) -> D? {
-  D.read(text) else D.from_float(try text.to_float(), :half_even)
+  D.read(text) else D.units(try rounded_units(try decimal.split(text), D.places))
+}
+
+// Rounds to the nearest unit, with a tie going to the even one. This works on the digits, since a
+// float has too few for a time such as 1799215989.123456499.
+fn rounded_units(number: decimal.Written, places: decimal.Places) -> Int? {
+  (digits, scale) = number.significant()
+  sign = if number.is_negative { -1 } else { 1 }
+  cut = digits.size + scale + places
+  if digits.is_empty() or cut < 0 { return 0 }
+  if cut >= digits.size {
+    return decimal.from_digits(i128(sign) * try digits.to_int(), scale, places)
+  }
+
+  // The extra digits don't end in 0, so only "5" is a tie.
+  (kept, extra) = (digits.bytes[..cut], digits.bytes[cut..])
+  units = if kept.is_empty() { 0 } else { try kept.to_int() }
+  is_rounded_up = if extra == "5" { units % 2 == 1 } else { extra[0] >= '5' }
+  Int.of(sign * (i128(units) + if is_rounded_up { 1 } else { 0 }))
 }
 
 fn read_time(text: Str) -> Timestamp? { Timestamp.of(try read_number<Seconds>(text)) }

@@ -1,3 +1,5 @@
+import decimal
+
 fn read_file(contents: [u8]) -> List<Recording> {
   var reader = Reader("oar.csv")
   for line in contents.split('\n') { reader.add_line(line) }
@@ -35,6 +37,35 @@ test "columns are found by name, and blank rows are skipped" {
 test "numbers are kept to six places" {
   expect outcome("time,force\n0.30000000000000004,1.2345678\n1799215989.000001,2.5e2")
     == "oar.csv: 1.234568@0.3 250@1799215989.000001"
+}
+
+test "extra places are rounded from the digits, which a float can't hold" {
+  expect outcome(
+    "time,force\n1799215989.123456499,1\n999999999997.0000011,2\n999999999997.0000021,3"
+  ) == "oar.csv: 1@1799215989.123456 2@999999999997.000001 3@999999999997.000002"
+}
+
+test read_force {
+  "0.0000005"                    => 0
+  "0.0000015"                    => 0.000002
+  "-2.50e-6"                     => -0.000002
+  "0.00000050000000000000000001" => 0.000001
+  "0.00000009"                   => 0
+  "-0.9999996"                   => -1
+  "1e-400"                       => 0
+  "1e-99999999999999999999"      => 0
+  "0e99999"                      => 0
+  "-25e0001"                     => -250
+  "1000000000.0000004"           => 1_000_000_000
+  "1000000000.0000006"           => none
+  "9223372036854.7758079"        => none
+  "1e99999999999999999999"       => none
+}
+
+test "a time to nine places is read as the nearest microsecond" (micros: Int, nanos: u16) {
+  exact = i128(micros % 1_000_000_000_000_000_000) * 1000 + nanos % 1000
+  time = read_time(decimal.text(exact, 9)) else panic("the time is in range")
+  expect time.units == exact.mul_div(1, 1000, :half_even)
 }
 
 test "a blank or NaN force is a missing sample, and not a force of 0" {
