@@ -203,10 +203,12 @@ fn Reader.add_row(edit self) {
 
 // Returns the recordings in the order that their rowers first appeared.
 pub fn Reader.finish(take self) -> List<Recording> {
-  claim if succeeds { are_recordings_of((old @recordings).rows, result) }
+  claim if succeeds {
+    result.size > 0 and are_recordings_of((old @recordings).rows, result)
+  }
 
   // A last row that's never finished isn't passed over either.
-  claim if csv.LineReader.end returned :invalid(_) { fails }
+  claim if succeeds { csv.LineReader.end returned :need_input | :row }
 
   if @rows.end() is :invalid(kind) { fail InputError.bad_line(@rows.error_line(), :not_csv(kind)) }
   found = (take @recordings).into_list()

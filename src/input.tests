@@ -94,6 +94,20 @@ test "a bad row is refused with its line" {
   expect outcome("time,force\n1,\"2\n2,3") == "line 2: a quote isn't closed"
 }
 
+test "a quoted cell may run over several lines, and later lines keep their numbers" {
+  contents = "time,force,note\n1,5,\"one\ntwo\"\n2,6,"
+  expect outcome(contents) == "oar.csv: 5@1 6@2"
+  expect read_file("{contents}\nx,7,") fails :bad_line(5, :bad_time)
+}
+
+test "a row of over 1 MiB is refused" {
+  expect outcome("time,force,note\n1,5,{"x".repeat(1_000_000)}") == "oar.csv: 5@1"
+  expect read_file("time,force,note\n1,5,{"x".repeat(1 << 20)}") fails :bad_line(
+    2,
+    :not_csv(:row_too_long),
+  )
+}
+
 test "a time that repeats or goes back is refused, even if either row has no force" {
   time = each("2", "1")
   (first, second) = (each("0", "", "NaN"), each("0", "", "NaN"))

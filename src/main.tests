@@ -61,11 +61,23 @@ test "files with no rower column are never averaged together" with scenarios {
   })
 }
 
+test "a file with no rower column isn't taken for a rower of the same name" with scenarios {
+  with_tool(() => {
+    write_file("ann", "time,force\n0,9\n")
+    write_readings("b.csv", "ann", "0 4 6 2 0")
+    expect averages_in("ann b.csv") == ["ann 0 1 - - - -", "ann 1 0 2.000 6.0 9.0 -"]
+  })
+}
+
 test "a file can't be counted twice" with scenarios {
   with_tool(() => {
     write_readings("a.csv", "Ann", "0 5 0")
     expect run_command("{options} a.csv ./a.csv")
       == CommandResult { exit_code: 1, stderr: "strokes: ./a.csv: this file was given twice\n" }
+
+    write_readings("b.csv", "Bo", "0 5 0")
+    expect run_command("{options} a.csv b.csv a.csv")
+      == CommandResult { exit_code: 1, stderr: "strokes: a.csv: this file was given twice\n" }
   })
 }
 
@@ -107,6 +119,8 @@ test "a wrong command line is refused" with scenarios {
     ("--low 4 --high 4 --rate 1 a.csv", "--low has to be below --high"),
     ("--low 5 --high 4 --rate 1 a.csv", "--low has to be below --high"),
     ("--low 2 --high 4 --rate 0 a.csv", "--rate: has to be above 0"),
+    ("--low 2 --high 4.0000001 --rate 1 a.csv", "--high"),
+    ("--low 2 --high 1000000001 --rate 1 a.csv", "--high"),
     ("--low 2 --high 4 a.csv", "--rate is needed"),
     ("--low 2 --high 4 --rate 1", "FILE"),
   )
