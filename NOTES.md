@@ -11,21 +11,26 @@
   listed as one. It's left out either way.
 - **Should a last line with no line ending be trusted?** It's valid CSV, so it is. But a logger that
   died while writing a force of 250 would leave a 2, which reads as the end of a pull.
+- **Should a quoted cell be allowed to run over several lines?** It's valid CSV, so it is. But if a
+  column of notes has a `"` as a ditto mark in two rows, the readings after the first, up to and
+  including the second, become part of a note. They show only as a gap.
 
 ## Rules that must always hold
 1. Noise around one threshold never splits a stroke in two.
 2. Every pull in the recording is listed, once.
-3. A stroke that's cut off by either end of the recording, or has a gap, is listed with its reason.
-   Every other stroke is measured.
+3. A stroke that's cut off by either end of the recording, or has a gap, is listed with its true
+   reasons. Every other stroke is measured.
 4. A stroke that's left out never moves an average, or the strokes per minute.
 5. No impulse and no stroke rate is ever worked out across a gap.
 6. A stroke's impulse is the sum of the trapezoids under its own pull, and nothing else.
 7. One rower's readings never end up in another's figures, and a line that can't be read is never
    passed over in silence.
+8. No input makes the program crash.
 
 ## Other rules
 - A reading that equals a threshold hasn't crossed it. `--low` has to be below `--high`.
-- Times and forces in a file are rounded to six places. An option with more is refused.
+- Times and forces in a file are rounded to six places, with a tie going to the even digit. An
+  option with more is refused.
 - A time is within ±1e12 s, a force within ±1e9 N, and a row within the CSV library's 1 MiB.
 - Headings and rowers' names are matched whatever their case, and spaces around a cell are dropped.
   Rowers are listed in the order, and with the spelling, in which they first appear.

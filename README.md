@@ -43,8 +43,8 @@ Each file is a CSV in UTF-8, with a header:
 
 - `time` is in seconds from any starting point, and `force` is in newtons. The columns can be in
   any order, and others are ignored.
-- Rowers' rows can be mixed, but each rower's times have to go forward. Put a sculler's two oars in
-  two files, or give them two names.
+- Rowers' rows can be mixed, but each rower's times have to go forward, even in rows with no force.
+  Put a sculler's two oars in two files, or give them two names.
 - A rower who's in several files gets one line of averages. A file with no `rower` column is a rower
   of its own, named after the file.
 - A blank or `NaN` force is a missing sample. Any other line that can't be read stops the run, with
@@ -67,15 +67,34 @@ These are proved for any one rower's samples, and any thresholds and sampling ra
 - Noise around one threshold never splits a stroke: between the beginnings of any two, force has gone
   below the low threshold and then above the high one.
 - Every sample above the high threshold is in exactly one stroke.
-- Every whole stroke is measured. Every other has a reason, and no measurement.
+- Every whole stroke is measured. Every other has no measurement, and has all of its true reasons
+  and no others. The gaps among them are just the real ones, even if the stroke is also cut off.
 - Jitter that changes a step by less than half a period neither looks like a gap nor hides one.
 - No impulse and no cycle covers any time in a gap.
 - A stroke's start, end, peak, impulse and cycle are as described above, with the crossings rounded
   down to a microsecond.
 - The totals and counts behind the averages are those of the strokes that count, and would be the
   same without the others.
+- Each mean is exact, and rounding it, or the strokes per minute, gives the nearest figure.
 
-Reading the files and options, keeping rowers apart, dividing and rounding the figures, and the text
-of the report, including the times that it gives for a gap, are only tested. So is that the program
-doesn't crash. The tests compare the report's figures with a separate model on generated recordings,
-and run two hours of an eight at 100 Hz, which takes about a second and 100 MB.
+These are proved for any files:
+- Each row that the CSV library gives is blank, or is the header, or is filed under the rower in its
+  own `rower` cell, or is refused. So is any line that the library can't read.
+- A row is in order just if it's later than all of that rower's earlier rows in the file, with or
+  without a force. One that isn't is refused.
+- Each rower in a file gets one recording, with all of their own samples and nobody else's.
+- When recordings are put together, each rower is listed once, with all of their own strokes and
+  nobody else's.
+- No input makes the program panic, as by an overflow. That doesn't cover running out of memory.
+
+The proofs take the libraries' own claims as given. They stop short of these, which are only tested:
+- Turning a cell into a number or a missing sample, and which spellings are the same name.
+- That a good file is accepted, and the message for a bad one.
+- The options, and src/main.stet's passing each line to the reader and each recording to the report.
+- The report's text: which figure goes in which cell, its units and places, and the words and times
+  that it gives for a reason.
+
+The tests run the whole command on generated files, with several rowers and missing forces, and
+compare every figure and reason with a separate model. They take times, forces and rates at their
+limits through to the printed averages. They also run two hours of an eight at 100 Hz, which takes
+about a second and 100 MB.
