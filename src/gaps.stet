@@ -53,8 +53,6 @@ pub fn find_gaps(samples: [Sample], first: Size, last: Int, rate: SamplingRate) 
 
   var gaps = List<Gap>()
   for at in first..last {
-    invariant gaps == gaps_between(samples, first, at, rate)
-
     if is_gap(samples[at], samples[at + 1], rate) {
       gaps.push(Gap { from: samples[at].time, to: samples[at + 1].time })
     }

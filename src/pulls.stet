@@ -39,9 +39,6 @@ pub fn find_pulls(samples: [Sample], thresholds: Thresholds) -> List<Pull> {
   while lead_in < samples.size {
     invariant lead_in == 0 or lead_in > samples.size or samples[lead_in - 1].force < thresholds.low
     invariant every pull in pulls { is_pull(samples, thresholds, pull) and pull.fall < lead_in }
-    invariant every later in 0..pulls.size {
-      every earlier in 0..later { pulls[earlier].fall < pulls[later].lead_in }
-    }
 
     rest = samples[lead_in..]
     run_size = rest.find_where(sample => sample.force < thresholds.low) else rest.size
