@@ -80,8 +80,8 @@ These are proved for any one rower's samples, and any thresholds and sampling ra
 These are proved for any files:
 - Each row that the CSV library gives is blank, or is the header, or is filed under the rower in its
   own `rower` cell, or is refused. So is any line that the library can't read.
-- A row is in order just if it's later than all of that rower's earlier rows in the file, with or
-  without a force. One that isn't is refused.
+- A row is refused unless it's later than all of that rower's earlier rows in the file, with or
+  without a force.
 - Each rower in a file gets one recording, with all of their own samples and nobody else's.
 - When recordings are put together, each rower is listed once, with all of their own strokes and
   nobody else's.
