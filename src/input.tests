@@ -100,6 +100,13 @@ test "a quoted cell may run over several lines, and later lines keep their numbe
   expect read_file("{contents}\nx,7,") fails :bad_line(5, :bad_time)
 }
 
+test "ditto marks don't swallow the readings between them" {
+  expect read_file(
+    "time,rower,force,note\n0,Ann,0,\"\n0,Bo,0,\n1,Bo,9,\n2,Bo,0,\"\n"
+  ) fails :bad_line(2, _)
+  expect read_file("time,rower,force\n0,Ann,0\n1,\",9\n2,\",0\n") fails :bad_line(3, _)
+}
+
 test "a row of over 1 MiB is refused" {
   expect outcome("time,force,note\n1,5,{"x".repeat(1_000_000)}") == "oar.csv: 5@1"
   expect read_file("time,force,note\n1,5,{"x".repeat(1 << 20)}") fails :bad_line(
