@@ -169,10 +169,13 @@ spec fn has_taken_row(before: Reader, after: Reader) -> Bool {
 pub fn Reader.add_line(edit self, line: [u8]) {
   claim @file_name == old @file_name
 
-  // No line is passed over: it fails, or its row is taken, or its row goes on in the next line.
+  // No line is passed over: it fails, or its row is taken, or it's empty. The CSV reader also asks
+  // for more input inside a quote, and would then take in lines that may be readings of their own.
   claim if succeeds {
     if csv.LineReader.add_line returned :need_input {
-      @header == old @header and @recordings.rows == (old @recordings).rows
+      not @rows.is_mid_row()
+        and @header == old @header
+        and @recordings.rows == (old @recordings).rows
     } else {
       csv.LineReader.add_line returned :row and has_taken_row(old self, self)
     }

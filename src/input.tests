@@ -107,6 +107,27 @@ test "ditto marks don't swallow the readings between them" {
   expect read_file("time,rower,force\n0,Ann,0\n1,\",9\n2,\",0\n") fails :bad_line(3, _)
 }
 
+table Note | written: Str | is_closed: Bool {
+  blank    | ""           | true
+  quoted   | `"a, ""b"""` | true
+  ditto    | `"`          | false
+  opening  | `"a`         | false
+  closing  | `b"`         | false
+}
+
+test "whatever the notes, every line is a sample or the first bad one is named" (
+  notes: List<Note>,
+) {
+  var contents = "time,force,note\n-1,0,\n"
+  for at, note in notes { contents += "{at},0,{note.written}\n" }
+
+  if notes.find_where(note => not note.is_closed) is some(at) {
+    expect outcome(contents).starts_with("line {at + 3}: ")
+  } else {
+    expect read_file(contents)[0].curve.samples.size == notes.size + 1
+  }
+}
+
 test "a row of over 1 MiB is refused" {
   expect outcome("time,force,note\n1,5,{"x".repeat(1_000_000)}") == "oar.csv: 5@1"
   expect read_file("time,force,note\n1,5,{"x".repeat(1 << 20)}") fails :bad_line(
