@@ -11,9 +11,6 @@
   listed as one. It's left out either way.
 - **Should a last line with no line ending be trusted?** It's valid CSV, so it is. But a logger that
   died while writing a force of 250 would leave a 2, which reads as the end of a pull.
-- **Should a quoted cell be allowed to run over several lines?** It's valid CSV, so it is. But if a
-  column of notes has a `"` as a ditto mark in two rows, the readings after the first, up to and
-  including the second, become part of a note. They show only as a gap.
 
 ## Rules that must always hold
 1. Noise around one threshold never splits a stroke in two.

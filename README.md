@@ -43,6 +43,7 @@ Each file is a CSV in UTF-8, with a header:
 
 - `time` is in seconds from any starting point, and `force` is in newtons. The columns can be in
   any order, and others are ignored.
+- A row is one line. A quoted cell can't run on to the next, where it could swallow readings.
 - Rowers' rows can be mixed, but each rower's times have to go forward, even in rows with no force.
   Put a sculler's two oars in two files, or give them two names.
 - A rower who's in several files gets one line of averages. A file with no `rower` column is a rower
@@ -79,7 +80,8 @@ These are proved for any one rower's samples, and any thresholds and sampling ra
 
 These are proved for any files:
 - Each row that the CSV library gives is blank, or is the header, or is filed under the rower in its
-  own `rower` cell, or is refused. So is any line that the library can't read.
+  own `rower` cell, or is refused. So is any line that the library can't read, or that ends
+  inside a quote.
 - A row is refused unless it's later than all of that rower's earlier rows in the file, with or
   without a force.
 - Each rower in a file gets one recording, with all of their own samples and nobody else's.

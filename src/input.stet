@@ -7,6 +7,7 @@ import ./samples { Force, Newtons, Seconds, Timestamp }
 
 pub type Problem =
   | not_csv(csv.ErrorKind)
+  | open_quote
   | missing_column(Text)
   | repeated_column(Text)
   | wrong_cell_count(expected: Size, found: Size)
@@ -20,6 +21,7 @@ pub type InputError = bad_line(line: Int, Problem) | no_readings
 fn Problem.message(self) -> Text {
   match self {
     :not_csv(kind) => "{kind.message()}"
+    :open_quote => "a quote isn't closed on this line"
     :missing_column(name) => "the header has no {name} column"
     :repeated_column(name) => "the header has more than one {name} column"
     :wrong_cell_count(expected, found) => "the header has {expected} cells, but this has {found}"
@@ -183,7 +185,7 @@ pub fn Reader.add_line(edit self, line: [u8]) {
 
   match @rows.add_line(line) {
     :row => @add_row() catch problem { fail InputError.bad_line(@rows.line, problem) }
-    :need_input => {}
+    :need_input => if @rows.is_mid_row() { fail InputError.bad_line(@rows.line, :open_quote) }
     :invalid(kind) => fail InputError.bad_line(@rows.error_line(), :not_csv(kind))
   }
 }
@@ -210,10 +212,6 @@ pub fn Reader.finish(take self) -> List<Recording> {
     result.size > 0 and are_recordings_of((old @recordings).rows, result)
   }
 
-  // A last row that's never finished isn't passed over either.
-  claim if succeeds { csv.LineReader.end returned :need_input | :row }
-
-  if @rows.end() is :invalid(kind) { fail InputError.bad_line(@rows.error_line(), :not_csv(kind)) }
   found = (take @recordings).into_list()
   if found.is_empty() { fail InputError.no_readings }
   found

@@ -91,13 +91,11 @@ test "a bad row is refused with its line" {
   expect outcome("time,force\n1,2,5") == "line 2: the header has 2 cells, but this has 3"
   expect outcome("time,force\n1,2\n2") == "line 3: the header has 2 cells, but this has 1"
   expect outcome("time,force,rower\n1,2, ") == "line 2: the rower's name is blank"
-  expect outcome("time,force\n1,\"2\n2,3") == "line 2: a quote isn't closed"
+  expect outcome("time,force\n1,\"2\n2,3") == "line 2: a quote isn't closed on this line"
 }
 
-test "a quoted cell may run over several lines, and later lines keep their numbers" {
-  contents = "time,force,note\n1,5,\"one\ntwo\"\n2,6,"
-  expect outcome(contents) == "oar.csv: 5@1 6@2"
-  expect read_file("{contents}\nx,7,") fails :bad_line(5, :bad_time)
+test "a quoted cell can't run over several lines" {
+  expect read_file("time,force,note\n1,5,\"one\ntwo\"\n2,6,") fails :bad_line(2, :open_quote)
 }
 
 test "ditto marks don't swallow the readings between them" {
