@@ -5,6 +5,8 @@ import unicode
 import ./recordings { Recording, Recordings, Row, are_recordings_of }
 import ./samples { Force, Newtons, Seconds, Timestamp }
 
+pub const max_line_bytes = 1 << 20  // This is the CSV library's limit for a row.
+
 pub type Problem =
   | not_csv(csv.ErrorKind)
   | open_quote

@@ -3,6 +3,7 @@ must not panic
 
 import cli
 import io
+import streams
 import system
 import ./gaps { SamplingRate }
 import ./input
@@ -27,8 +28,9 @@ Options is cli.Cli {
 }
 
 fn read_sections(file: cli.File, settings: Settings) -> List<Section> {
-  var reader = input.Reader(file.text())
-  io.reader(file.path()).each_line(line => reader.add_line(line))
+  var source = io.reader(file.path()), reader = input.Reader(file.text())
+  var lines = streams.LineReader.new_fail_fast(input.max_line_bytes)
+  while lines.next(() => source.next()) { reader.add_line(lines.line()) }
   reader.finish().map(recording => Section.of(recording, file.text(), settings))
 }
 
@@ -58,6 +60,7 @@ fn main() -> u8 {
     sections.append(read_sections(file, settings)) catch e {
       return match e {
         input.InputError(problem) => give_up("{file.text()}: {problem.message()}")
+        streams.LineTooLong(line) => give_up("{file.text()}: line {line.number}: a row is too long")
         io.Error(problem) => give_up("{problem.unquoted()}")
       }
     }
