@@ -69,6 +69,17 @@ test "a file with no rower column isn't taken for a rower of the same name" with
   })
 }
 
+test "a force that's cut short in the last line doesn't end a pull" with scenarios {
+  with_tool(() => {
+    write_file("a.csv", "time,force\n0,0\n1,120\n2,1")  // The logger died while writing 150.
+    outcome = run_command("{options} a.csv")
+    expect outcome.exit_code == 0
+    expect outcome.stdout.contains("left out: cut off by the end of the recording")
+    expect outcome.stderr
+      == "strokes: a.csv: line 4 wasn't used: it has no LF at its end, so it may be cut short\n"
+  })
+}
+
 test "a file can't be counted twice" with scenarios {
   with_tool(() => {
     write_readings("a.csv", "Ann", "0 5 0")
