@@ -171,6 +171,8 @@ spec fn has_taken_row(before: Reader, after: Reader) -> Bool {
 }
 
 pub fn Reader.add_line(edit self, line: [u8]) {
+  // Without its ending a line may be cut short, and a force of 150 would read as 1.
+  proved require line.ends_with("\n")
   claim @file_name == old @file_name
 
   // No line is passed over: it fails, or its row is taken, or it's empty. The CSV reader also asks

@@ -80,6 +80,36 @@ test "a force that's cut short in the last line doesn't end a pull" with scenari
   })
 }
 
+// Returns the report's rows for the strokes that count.
+fn counted_in(contents: Str) -> List<Text> {
+  write_file("a.csv", contents)
+  rows = run_command("{options} a.csv").stdout.lines()
+  rows.filter(row => row.starts_with(" ") and not row.contains("left out")).map(row => "{row}")
+}
+
+// Each last cell here has a start that reads as another valid one, which would change a stroke.
+test "wherever a file is cut off, just the strokes that were all written count" with scenarios {
+  ending = each("\n", "\r\n")
+  lines = each(
+    "time,force 0,0 1,120 2,150 3,0 4,120 5,150 6,0",
+    "force,time 0,0.25 9,1.25 9,2.25 0,3.25 9,4.25 9,5.25 0,6.25",
+    "time,force,rower 0,0,1 1,9,1 2,9,1 3,0,1 4,9,1 5,0,10 5,9,1 6,0,1",
+  )
+    .words()
+    .list()
+
+  contents = lines.join(ending) + ending
+  first_stroke_end = (lines[..5].join(ending) + ending).size
+  with_tool(() => {
+    all_strokes = counted_in(contents)
+    expect all_strokes.size == 2
+    for size in 0..contents.size {
+      written = if size < first_stroke_end { 0 } else { 1 }
+      expect counted_in(contents.first_bytes(size)) == all_strokes[..written]
+    }
+  })
+}
+
 test "a file can't be counted twice" with scenarios {
   with_tool(() => {
     write_readings("a.csv", "Ann", "0 5 0")
