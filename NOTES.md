@@ -9,8 +9,6 @@
   can't tell, so the stroke is left out. If force goes down instead, no stroke is listed.
 - **Is it one stroke or two if force is up on both sides of a long gap?** No fall was seen, so it's
   listed as one. It's left out either way.
-- **Should a last line with no line ending be trusted?** It's valid CSV, so it is. But a logger that
-  died while writing a force of 250 would leave a 2, which reads as the end of a pull.
 
 ## Rules that must always hold
 1. Noise around one threshold never splits a stroke in two.

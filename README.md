@@ -50,6 +50,8 @@ Each file is a CSV in UTF-8, with a header:
   of its own, named after the file.
 - A blank or `NaN` force is a missing sample. Any other line that can't be read stops the run, with
   its file and line number.
+- A last line with no line ending isn't used, since the logger may have died while writing it. A
+  warning on standard error says so. If the line is whole, add the ending.
 
 ## How it measures
 - **Crossings.** Force is taken to run in a straight line between samples. A pull starts and ends
@@ -82,6 +84,7 @@ These are proved for any files:
 - Each row that the CSV library gives is blank, or is the header, or is filed under the rower in its
   own `rower` cell, or is refused. So is any line that the library can't read, or that ends
   inside a quote.
+- A line with no line ending is never read as a row.
 - A row is refused unless it's later than all of that rower's earlier rows in the file, with or
   without a force.
 - Each rower in a file gets one recording, with all of their own samples and nobody else's.

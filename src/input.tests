@@ -2,7 +2,7 @@ import decimal
 
 fn read_file(contents: [u8]) -> List<Recording> {
   var reader = Reader("oar.csv")
-  for line in contents.split('\n') { reader.add_line(line) }
+  for line in contents.split('\n') { reader.add_line(concat([line, "\n"])) }
   reader.finish()
 }
 

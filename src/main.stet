@@ -30,8 +30,19 @@ Options is cli.Cli {
 fn read_sections(file: cli.File, settings: Settings) -> List<Section> {
   var source = io.reader(file.path()), reader = input.Reader(file.text())
   var lines = streams.LineReader.new_fail_fast(input.max_line_bytes)
-  while lines.next(() => source.next()) { reader.add_line(lines.line()) }
+  while lines.next(() => source.next()) {
+    line = lines.line_with_ending()
+    if line.ends_with("\n") { reader.add_line(line) } else { warn_of_cut_line(file, lines.number) }
+  }
+
   reader.finish().map(recording => Section.of(recording, file.text(), settings))
+}
+
+fn warn_of_cut_line(file: cli.File, number: Size) {
+  name = system.unquoted_line(file.text())
+  Log.line(
+    "strokes: {name}: line {number} wasn't used: it has no LF at its end, so it may be cut short"
+  )
 }
 
 // Returns a file that's the same as an earlier one, and so would count twice in the averages.
