@@ -34,6 +34,11 @@ test "columns are found by name, and blank rows are skipped" {
   expect outcome("\nForce, angle, Rower, TIME\n,,,\n \n 5 ,x,\"Lee, Jo\", 2\n") == "Lee, Jo: 5@2"
 }
 
+test "a space that can't be seen doesn't hide the rower column" {
+  heading = each("rower\u{a0}", "\u{200b}rower", "\u{feff}\u{feff}rower")
+  expect outcome("{heading},time,force\nAnn,1,5\nBo,2,6") == "Ann: 5@1 Bo: 6@2"
+}
+
 test "numbers are kept to six places" {
   expect outcome("time,force\n0.30000000000000004,1.2345678\n1799215989.000001,2.5e2")
     == "oar.csv: 1.234568@0.3 250@1799215989.000001"
