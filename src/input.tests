@@ -39,6 +39,21 @@ test "a space that can't be seen doesn't hide the rower column" {
   expect outcome("{heading},time,force\nAnn,1,5\nBo,2,6") == "Ann: 5@1 Bo: 6@2"
 }
 
+test "any of Unicode's spaces around any cell makes no difference" {
+  chars = List.filled_by(0x3001, code => u32(code)).filter_map(code => Char.of(code))
+  space = each(chars.filter(char => char.is_space() and char != '\n'))
+  cells = ["time", "rower", "force", "1", "Ann", "5", "2", "Bo", "6", "3", "Bo", "NaN"]
+  for padded in 0..cells.size {
+    var contents = ""
+    for at, cell in cells {
+      contents += if at == padded { "\"{space}{cell}{space}\"" } else { "{cell}" }
+      contents += if at % 3 == 2 { "\n" } else { "," }
+    }
+
+    expect outcome(contents) == "Ann: 5@1 Bo: 6@2"
+  }
+}
+
 test "numbers are kept to six places" {
   expect outcome("time,force\n0.30000000000000004,1.2345678\n1799215989.000001,2.5e2")
     == "oar.csv: 1.234568@0.3 250@1799215989.000001"
