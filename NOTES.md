@@ -27,8 +27,9 @@
 - Times and forces in a file are rounded to six places, with a tie going to the even digit. An
   option with more is refused.
 - A time is within ±1e12 s, a force within ±1e9 N, and a row within the CSV library's 1 MiB.
-- Headings and rowers' names are matched whatever their case, and spaces around a cell are dropped.
-  Rowers are listed in the order, and with the spelling, in which they first appear.
+- Headings and rowers' names are matched whatever their case, and spaces of any kind around a cell
+  are dropped. So are invisible characters around a heading.
+- Rowers are listed in the order, and with the spelling, in which they first appear.
 - Blank rows are skipped. A file with no rows after its header is refused, as is one given twice.
 - If any file is refused, there's no report for the others.
 - Each file is its own recording, so no stroke or cycle runs from one into the next.

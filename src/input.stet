@@ -46,14 +46,19 @@ type Header { time: Size, force: Size, rower: Size?, width: Size }
   claim @time < @width and @force < @width
   claim if @rower is some(column) { column < @width }
 
-spec fn is_heading(cell: Str, name: Str) -> Bool { cell.trim().equals_no_case_ascii(name) }
+// Other columns are ignored, so a heading mustn't be missed for a character that can't be seen.
+fn trim_unseen(cell: Str) -> Str {
+  unicode.trim_where(cell, char => char.is_space() or unicode.is_default_ignorable(char))
+}
+
+spec fn is_heading(cell: Str, name: Str) -> Bool { trim_unseen(cell).equals_no_case_ascii(name) }
 
 fn find_column(headings: [Text], name: Str) -> Size? {
-  if headings.count(heading => heading.trim().equals_no_case_ascii(name)) > 1 {
+  if headings.count(heading => trim_unseen(heading).equals_no_case_ascii(name)) > 1 {
     fail Problem.repeated_column(name)
   }
 
-  headings.find_where(heading => heading.trim().equals_no_case_ascii(name))
+  headings.find_where(heading => trim_unseen(heading).equals_no_case_ascii(name))
 }
 
 fn read_header(headings: [Text]) -> Header {
@@ -120,8 +125,8 @@ fn Header.rower_in(self, cells: [Text], file_name: Str) -> Str {
 fn Header.read_row(self, cells: [Text], file_name: Str) -> Row {
   claim if succeeds {
     cells.size == @width
-      and read_time(cells[@time].trim()) == result.time
-      and read_force_cell(cells[@force].trim()) == result.force
+      and read_time(unicode.trim(cells[@time])) == result.time
+      and read_force_cell(unicode.trim(cells[@force])) == result.force
   }
 
   claim if succeeds {
@@ -137,8 +142,8 @@ fn Header.read_row(self, cells: [Text], file_name: Str) -> Row {
 
   Row {
     rower_id: if @rower is none { :of_file(rower) } else { :named(unicode.name_key(rower)) },
-    time: read_time(cells[@time].trim()) else fail Problem.bad_time,
-    force: read_force_cell(cells[@force].trim()),
+    time: read_time(unicode.trim(cells[@time])) else fail Problem.bad_time,
+    force: read_force_cell(unicode.trim(cells[@force])),
   }
 }
 
