@@ -93,6 +93,10 @@ test "a blank or NaN force is a missing sample, and not a force of 0" {
     == "Ann: 5@1 6@4 Bo:"
 }
 
+test "a NaN with a sign is a missing sample too" {
+  expect outcome("time,force\n1,5\n2,-nan\n3,6") == "oar.csv: 5@1 6@3"
+}
+
 test "a file needs a header and readings" {
   expect outcome("") == "there are no readings"
   expect outcome("time,force\n") == "there are no readings"
