@@ -97,6 +97,17 @@ test "a NaN with a sign is a missing sample too" {
   expect outcome("time,force\n1,5\n2,-nan\n3,6") == "oar.csv: 5@1 6@3"
 }
 
+test "each way that C prints a NaN is a missing force, and never a time" {
+  cell = each("", "-", "+") + each("nan", "NaN", "NAN") + each("", "()", "(ind)", "(0x7ff8)")
+  expect outcome("time,force\n1,5\n2,{cell}\n3,6") == "oar.csv: 5@1 6@3"
+  expect read_file("time,force\n{cell},5") fails :bad_line(2, :bad_time)
+}
+
+test "what only looks like a NaN is refused" {
+  cell = each("-", "--nan", "+-nan", "- nan", "nan5", "5nan", "nan(", "nan)", "nan(1)2", "(nan)")
+  expect read_file("time,force\n1,{cell}") fails :bad_line(2, :bad_force)
+}
+
 test "a file needs a header and readings" {
   expect outcome("") == "there are no readings"
   expect outcome("time,force\n") == "there are no readings"
