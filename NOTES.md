@@ -33,6 +33,7 @@
 - Blank rows are skipped. A file with no rows after its header is refused, as is one given twice.
 - If any file is refused, there's no report for the others.
 - Each file is its own recording, so no stroke or cycle runs from one into the next.
+- A `NaN` may be written in any way that C prints one, such as `-nan` or `nan(ind)`.
 - A missing sample spoils a stroke only if the step that it leaves is a gap.
 - A stroke that's left out shows all its reasons, and its start is its first sample above `--high`.
 - Times are shown to three places and other figures to one, with ties rounded away from zero. An

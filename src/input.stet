@@ -108,9 +108,15 @@ fn rounded_units(number: decimal.Written, places: decimal.Places) -> Int? {
 fn read_time(text: Str) -> Timestamp? { Timestamp.of(try read_number<Seconds>(text)) }
 fn read_force(text: Str) -> Force? { Force.of(try read_number<Newtons>(text)) }
 
+// C may print a NaN with a sign and a payload, as in -nan(ind).
+fn is_nan(cell: Str) -> Bool {
+  (word, payload) = (cell.strip_prefix("-") else cell.trim_prefix("+")).cut('(')
+  word.equals_no_case_ascii("nan") and (payload?.ends_with(")") else true)
+}
+
 // Returns none if the sensor had no reading at that time.
 fn read_force_cell(cell: Str) -> Force? {
-  if cell.is_empty() or cell.equals_no_case_ascii("nan") { return none }
+  if cell.is_empty() or is_nan(cell) { return none }
   force = read_force(cell) else fail Problem.bad_force
   force
 }
