@@ -51,10 +51,10 @@ fn find_repeat(files: [cli.File]) -> cli.File? {
   claim io.stat.calls.size <= files.size
   claim never uses files except [io.stat]
 
-  for at, file in files {
-    for earlier in files[..at] {
-      if io.is_same_file(earlier.path(), file.path()) { return file }
-    }
+  var seen = Set<(Int, Int)>()
+  for file in files {
+    found = io.stat(file.path()) else continue  // A missing file is reported when it's read.
+    if not seen.add((found.device, found.inode)) { return file }
   }
 
   none
