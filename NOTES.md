@@ -1,9 +1,17 @@
 # Notes
 
 ## Open questions
+- **Should a blank or `NaN` force always spoil a stroke?** The spec's summary leaves out strokes with
+  "missing samples", but its rule is "a gap too long for the stated sampling rate". We follow the
+  rule, so a stroke counts if the samples on either side are within 1.5 periods. Leaving it out would
+  be safer, but would lose every stroke in a file whose other sensors have rows of their own.
+- **Should the report warn that `--rate` looks too low?** It takes the rate as stated, and warns only
+  of one that looks too high. With `--rate 10` for a 100 Hz sensor, 14 samples in a row can be lost
+  at a stroke's peak, and it still counts.
 - **Should a rest count in strokes per minute?** The spec gives no longest stroke, so it does. If
   the crew sits still while the sensor records, the next stroke has a very low rate, which lowers
-  the rower's. A file for each piece avoids that.
+  the rower's: ten minutes at 24, with a rest of five in the middle, gives 16. A file for each
+  piece avoids that.
 - **Is a stroke whole if the recording starts, or resumes after a gap, between the two thresholds?**
   Force that then goes straight up may be a new pull, or one that had begun unseen and dipped. We
   can't tell, so the stroke is left out. If force goes down instead, no stroke is listed.
@@ -34,7 +42,8 @@
 - If any file is refused, there's no report for the others.
 - Each file is its own recording, so no stroke or cycle runs from one into the next.
 - A `NaN` may be written in any way that C prints one, such as `-nan` or `nan(ind)`.
-- A missing sample spoils a stroke only if the step that it leaves is a gap.
+- A rower's recording runs from their first force to their last. Missing ones before or after that
+  aren't a gap, and a stroke that reaches them is listed as cut off.
 - A stroke that's left out shows all its reasons, and its start is its first sample above `--high`.
 - Times are shown to three places and other figures to one, with ties rounded away from zero. An
   average of nothing is shown as `-`.

@@ -2,7 +2,7 @@
 
 A terminal command that splits recorded oar force into rowing strokes. It gives each stroke's
 duration, peak force and impulse, and each rower's averages and strokes per minute. A stroke that's
-cut off or has missing samples is listed with its reason, and kept out of every average.
+cut off or has a gap in its samples is listed with its reason, and kept out of every average.
 
     stet build -o tmp/strokes
     tmp/strokes --high 100 --low 50 --rate 10 examples/pair.csv
@@ -57,7 +57,8 @@ Each file is a CSV in UTF-8, with a header:
 - **Crossings.** Force is taken to run in a straight line between samples. A pull starts and ends
   where that line crosses the thresholds, and its impulse is the sum of the trapezoids between those
   two points, measured from zero force.
-- **Gaps.** A step of up to 1.5 sampling periods is jitter, and a longer one is a gap.
+- **Gaps.** A step of up to 1.5 sampling periods is jitter, and a longer one is a gap. A missing
+  sample spoils a stroke only if the step that it leaves is a gap, so give the true `--rate`.
 - **Whole strokes.** A stroke counts if it was recorded with no gap, from a sample below `--low`
   before it to one after it.
 - **Strokes per minute.** A cycle runs from one stroke's start to the next one's, if both count and
@@ -84,7 +85,7 @@ These are proved for any files:
 - Each row that the CSV library gives is blank, or is the header, or is filed under the rower in its
   own `rower` cell, or is refused. So is any line that the library can't read, or that ends
   inside a quote.
-- A line with no line ending is never read as a row.
+- Every line that's given to the CSV library has a line ending.
 - A row is refused unless it's later than all of that rower's earlier rows in the file, with or
   without a force.
 - Each rower in a file gets one recording, with all of their own samples and nobody else's.
@@ -93,13 +94,15 @@ These are proved for any files:
 - No input makes the program panic, as by an overflow. That doesn't cover running out of memory.
 
 The proofs take the libraries' own claims as given. They stop short of these, which are only tested:
-- Turning a cell into a number or a missing sample, and which spellings are the same name.
+- Turning a cell into a number or a missing sample, and which spellings are the same name or heading.
 - That a good file is accepted, and the message for a bad one.
-- The options, and src/main.stet's passing each line to the reader and each recording to the report.
-- The report's text: which figure goes in which cell, its units and places, and the words and times
-  that it gives for a reason.
+- The options, and src/main.stet's passing each whole line to the reader, leaving out a cut one, and
+  passing each recording to the report.
+- That a file given twice is refused, and that a line over the limit isn't read into memory.
+- The report's text: which name and figure go in which cell, the units and places, and the words and
+  times that it gives for a reason.
 
 The tests run the whole command on generated files, with several rowers and missing forces, and
 compare every figure and reason with a separate model. They take times, forces and rates at their
-limits through to the printed averages. They also run two hours of an eight at 100 Hz, which takes
-about a second and 100 MB.
+limits through to the printed averages, and cut files off at every byte. They also run 5,000 files
+at once, and two hours of an eight at 100 Hz, which takes about a second and 100 MB.
