@@ -1,22 +1,7 @@
 # Notes
 
 ## Open questions
-- **Should a blank or `NaN` force always spoil a stroke?** The spec's summary leaves out strokes with
-  "missing samples", but its rule is "a gap too long for the stated sampling rate". We follow the
-  rule, so a stroke counts if the samples on either side are within 1.5 periods. Leaving it out would
-  be safer, but would lose every stroke in a file whose other sensors have rows of their own.
-- **Should the report warn that `--rate` looks too low?** It takes the rate as stated, and warns only
-  of one that looks too high. With `--rate 10` for a 100 Hz sensor, 14 samples in a row can be lost
-  at a stroke's peak, and it still counts.
-- **Should a rest count in strokes per minute?** The spec gives no longest stroke, so it does. If
-  the crew sits still while the sensor records, the next stroke has a very low rate, which lowers
-  the rower's: ten minutes at 24, with a rest of five in the middle, gives 16. A file for each
-  piece avoids that.
-- **Is a stroke whole if the recording starts, or resumes after a gap, between the two thresholds?**
-  Force that then goes straight up may be a new pull, or one that had begun unseen and dipped. We
-  can't tell, so the stroke is left out. If force goes down instead, no stroke is listed.
-- **Is it one stroke or two if force is up on both sides of a long gap?** No fall was seen, so it's
-  listed as one. It's left out either way.
+None.
 
 ## Rules that must always hold
 1. Noise around one threshold never splits a stroke in two.
@@ -29,6 +14,11 @@
 7. One rower's readings never end up in another's figures, and a line that can't be read is never
    passed over in silence.
 8. No input makes the program crash.
+9. A cycle of more than 10 seconds is a rest, and is never part of a stroke rate. Every other cycle
+   counts.
+10. A rest never changes which strokes count, or any duration, peak or impulse.
+11. The warning that samples come too soon appears just when more than half of a recording's steps
+    are short, which is 0.75 of a sampling period or less. It changes nothing else in the report.
 
 ## Other rules
 - A reading that equals a threshold hasn't crossed it. `--low` has to be below `--high`.
@@ -44,6 +34,11 @@
 - A `NaN` may be written in any way that C prints one, such as `-nan` or `nan(ind)`.
 - A rower's recording runs from their first force to their last. Missing ones before or after that
   aren't a gap, and a stroke that reaches them is listed as cut off.
+- A blank or `NaN` force spoils a stroke only if the step that it leaves is a gap.
+- A stroke is left out if the recording starts, or resumes after a gap, between the thresholds and
+  force then goes straight up. If force goes down instead, no stroke is listed.
+- Force that's up on both sides of a gap is one stroke, which is left out.
+- A rest is judged by the two strokes' starts to the microsecond, and not by the three places shown.
 - A stroke that's left out shows all its reasons, and its start is its first sample above `--high`.
 - Times are shown to three places and other figures to one, with ties rounded away from zero. An
   average of nothing is shown as `-`.
