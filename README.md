@@ -63,8 +63,11 @@ Each file is a CSV in UTF-8, with a header:
   before it to one after it.
 - **Strokes per minute.** A cycle runs from one stroke's start to the next one's, if both count and
   there's no gap between them. A stroke's rate is 60 over the cycle that leads up to it, and a
-  rower's is 60 over the mean cycle. A rest is a long cycle, so give each piece its own file to keep
-  rests out of that.
+  rower's is 60 over the mean cycle.
+- **Rests.** A cycle of more than 10 seconds is a rest. The stroke after it shows `-` for its rate,
+  and the rest is no part of the rower's. The strokes on both sides still count. Readings can't tell
+  a rest from a slow stroke, so rowing at under 6 a minute shows no rate, and a shorter pause still
+  lowers it.
 
 ## What's proved, and what's tested
 These are proved for any one rower's samples, and any thresholds and sampling rate:

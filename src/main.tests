@@ -133,6 +133,89 @@ test "the report helps with a wrong threshold, rate or unit" with scenarios {
   })
 }
 
+// Writes a file whose lines are given with spaces between them.
+fn write_lines(path: Str, lines: Str) { write_file(path, lines.words().list().join("\n") + "\n") }
+
+// Writes a file with no rower column, and a force each second from 0.
+fn write_forces(path: Str, forces: Str) {
+  var lines = "time,force"
+  for at, force in forces.words().list() { lines += " {at},{force}" }
+  write_lines(path, lines)
+}
+
+const newtons = "--high 100 --low 50"
+
+test "a rest is no part of any stroke rate" with scenarios {
+  with_tool(() => {
+    write_forces("a.csv", "0 200 0 200 0 200 {"0 ".repeat(14)} 200 0 200 0")
+    expected = """
+      a.csv: 24 samples, 0 gaps
+      stroke  start s  duration s  peak N  impulse N·s  strokes/min
+           1    0.500       1.250   200.0        168.8            -
+           2    2.500       1.250   200.0        168.8         30.0
+           3    4.500       1.250   200.0        168.8         30.0
+           4   19.500       1.250   200.0        168.8            -
+           5   21.500       1.250   200.0        168.8         30.0
+
+      Averages
+      rower  counted  left out  duration s  peak N  impulse N·s  strokes/min
+      a.csv        5         0       1.250   200.0        168.8         30.0
+
+      """
+    expect run_command("{newtons} --rate 1 a.csv") == CommandResult { stdout: expected }
+  })
+}
+
+test "a cycle of exactly 10 seconds counts, and a longer one doesn't" with scenarios {
+  with_tool(() => {
+    idle = "0 ".repeat(9)
+    write_forces("a.csv", "0 200 {idle} 200 {idle} 199.6 0")
+    expected = """
+      a.csv: 23 samples, 0 gaps
+      stroke  start s  duration s  peak N  impulse N·s  strokes/min
+           1    0.500       1.250   200.0        168.8            -
+           2   10.500       1.250   200.0        168.8          6.0
+           3   20.501       1.248   199.6        168.3            -
+
+      Averages
+      rower  counted  left out  duration s  peak N  impulse N·s  strokes/min
+      a.csv        3         0       1.249   199.9        168.6          6.0
+
+      """
+    expect run_command("{newtons} --rate 1 a.csv") == CommandResult { stdout: expected }
+  })
+}
+
+test "each rower's rests are their own" with scenarios {
+  with_tool(() => {
+    ann = "0 200 0 0 0 0 0 0 0 0 0 0 0 400 0".words().list()
+    bo = "0 200 0 0 0 200 0 0 0 200 0 0 0 200 0".words().list()
+    var lines = "time,rower,force"
+    for at in 0..ann.size { lines += " {at},Ann,{ann[at]} {at},Bo,{bo[at]}" }
+    write_lines("pair.csv", lines)
+    expected = """
+      Ann in pair.csv: 15 samples, 0 gaps
+      stroke  start s  duration s  peak N  impulse N·s  strokes/min
+           1    0.500       1.250   200.0        168.8            -
+           2   12.250       1.625   400.0        384.4            -
+
+      Bo in pair.csv: 15 samples, 0 gaps
+      stroke  start s  duration s  peak N  impulse N·s  strokes/min
+           1    0.500       1.250   200.0        168.8            -
+           2    4.500       1.250   200.0        168.8         15.0
+           3    8.500       1.250   200.0        168.8         15.0
+           4   12.500       1.250   200.0        168.8         15.0
+
+      Averages
+      rower  counted  left out  duration s  peak N  impulse N·s  strokes/min
+      Ann          2         0       1.438   300.0        276.6            -
+      Bo           4         0       1.250   200.0        168.8         15.0
+
+      """
+    expect run_command("{newtons} --rate 1 pair.csv") == CommandResult { stdout: expected }
+  })
+}
+
 test "a name can't send escape codes to the terminal" with scenarios {
   with_tool(() => {
     write_readings("a.csv", "Ann\u{1b}[2J", "0 5 0")
@@ -225,8 +308,8 @@ test "the largest forces, at the earliest time and the slowest rate" with scenar
     forces = [-most, most, most, -most, most, -most]
     expect figures_for(settings, -1_000_000_000_000, 1_500_000, forces) == [
       "1 -999998500000.000 2250000.000 1000000000.0 1875000000001000.0 -",
-      "2 -999994000000.000 750000.000 1000000000.0 375000000001000.0 0.0",
-      "a.csv 2 0 1500000.000 1000000000.0 1125000000001000.0 0.0",
+      "2 -999994000000.000 750000.000 1000000000.0 375000000001000.0 -",
+      "a.csv 2 0 1500000.000 1000000000.0 1125000000001000.0 -",
     ]
   })
 }
@@ -237,8 +320,8 @@ test "the most negative forces, at the latest time" with scenarios {
     forces = [-most, 1 - most, 1 - most, -most, 1 - most, -most]
     expect figures_for(settings, 999_992_500_000, 1_500_000, forces) == [
       "1 999993250000.000 3749998.500 -999999999.0 -3749998497187500.0 -",
-      "2 999997750000.000 2249998.500 -999999999.0 -2249998498687500.0 0.0",
-      "a.csv 2 0 2999998.500 -999999999.0 -2999998497937500.0 0.0",
+      "2 999997750000.000 2249998.500 -999999999.0 -2249998498687500.0 -",
+      "a.csv 2 0 2999998.500 -999999999.0 -2999998497937500.0 -",
     ]
   })
 }

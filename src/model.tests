@@ -111,6 +111,14 @@ fn count_gaps(points: [Point]) -> Int {
   count
 }
 
+// A start is rounded down to a microsecond. The nudge keeps a float's error from losing a whole
+// one.
+fn ModelStroke.start_micros(self) -> F64 { (@start * 1e6 + 1e-4).floor() }
+
+fn is_rest(previous: ModelStroke, stroke: ModelStroke) -> Bool {
+  stroke.start_micros() - previous.start_micros() > 10e6
+}
+
 fn mean(values: [F64]) -> F64? {
   if values.is_empty() { none } else { values.sum() / F64(values.size) }
 }
@@ -159,7 +167,8 @@ fn expect_section(lines: [Str], recording: ModelRecording, edit rower: ModelRowe
     var rate: F64? = none
     if expected.get(at - 1) is some(previous)
         and previous.counts()
-        and previous.gaps_before == stroke.gaps_before {
+        and previous.gaps_before == stroke.gaps_before
+        and not is_rest(previous, stroke) {
       rower.cycles.push(stroke.start - previous.start)
       rate = 60.0 / (stroke.start - previous.start)
     }

@@ -7,12 +7,15 @@ import ./samples { Curve, Sample, Seconds, Timestamp }
 
 pub data Settings { thresholds: Thresholds, rate: SamplingRate }
 
+// The time from one stroke's start to the next one's. Anything longer is a rest.
+pub type Cycle = Seconds where it <= 10
+
 // A stroke that's left out has no measurement, so there's nothing of it to average by mistake.
-// - `cycle` is the time since the stroke before began, if that one counts and no gap is between
-//   them.
+// - `cycle` is the time since the stroke before began, if that one counts and no gap or rest is
+//   between them.
 // - `seen_at` is the time of the first sample above the high threshold.
 pub type Stroke =
-  | counted(Measurement, cycle: Seconds?)
+  | counted(Measurement, cycle: Cycle?)
   | left_out(seen_at: Timestamp, flaws: List<Flaw>)
 
 // The stroke is the pull's measurement if the pull is whole, and has its true reasons if it isn't.
@@ -38,7 +41,8 @@ spec fn has_right_cycle(
   some(:counted(found, cycle)) = strokes.get(at) else return true
   if 0 < at < pulls.size
       and strokes[at - 1] is :counted(previous, _)
-      and is_unbroken(samples, pulls[at - 1].fall, pulls[at].lead_in, rate) {
+      and is_unbroken(samples, pulls[at - 1].fall, pulls[at].lead_in, rate)
+      and found.start.units - previous.start.units <= 10_000_000 {
     cycle is some(time) and time.units == found.start.units - previous.start.units
   } else {
     cycle is none
@@ -96,10 +100,10 @@ pub fn find_strokes(curve: Curve, settings: Settings) -> List<Stroke> {
     }
 
     found = measure.measure(samples, settings.thresholds, pull)
-    var cycle: Seconds? = none
+    var cycle: Cycle? = none
     if strokes.last() is some(:counted(previous, _))
         and find_gaps(samples, pulls[at - 1].fall, pull.lead_in, rate).is_empty() {
-      cycle = found.start - previous.start
+      cycle = Cycle.of(found.start - previous.start)  // This is none after a rest.
     }
 
     strokes.push(:counted(found, cycle))

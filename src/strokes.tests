@@ -33,6 +33,16 @@ test "no cycle begins at a stroke that's left out, or passes over one" {
   expect cycles("8 0 8 0 8 _ 8 0 8 0 8 0 8") == "x - x - 2 x"
 }
 
+test "a cycle of over 10 seconds is a rest, even by a microsecond" {
+  idle = "0 ".repeat(9)
+  expect cycles("0 8 {idle} 8 0 8 0") == "- 10 2"
+  expect cycles("0 8 {idle} 7.99998 0 8 0") == "- - 1.999999"
+}
+
+test "a long pull makes a rest too, and both strokes count" {
+  expect cycles("0 {"8 ".repeat(10)} 0 8 0") == "- -"
+}
+
 test "a curve may have no strokes" {
   expect strokes_of("") == []
   expect strokes_of("0 3 _ 3 0") == []
