@@ -59,6 +59,9 @@ Each file is a CSV in UTF-8, with a header:
   two points, measured from zero force.
 - **Gaps.** A step of up to 1.5 sampling periods is jitter, and a longer one is a gap. A missing
   sample spoils a stroke only if the step that it leaves is a gap, so give the true `--rate`.
+- **A rate that's too low.** A step of 0.75 periods or less is short, since a lost sample then leaves
+  no gap. If more than half of a recording's steps are short, a line under its heading says to check
+  `--rate` and the `rower` column. The stated rate still decides what a gap is.
 - **Whole strokes.** A stroke counts if it was recorded with no gap, from a sample below `--low`
   before it to one after it.
 - **Strokes per minute.** A cycle runs from one stroke's start to the next one's, if both count and

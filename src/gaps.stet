@@ -76,3 +76,34 @@ pub proof fn listed_gaps_are_the_real_ones(
       and is_gap(samples[at], samples[at + 1], rate)
   }
 }
+
+// A step is short if two of them together aren't a gap, so that a lost sample would go unseen. That
+// makes it 0.75 of a sampling period or less.
+fn is_short(before: Sample, after: Sample, rate: SamplingRate) -> Bool {
+  i128((after.time - before.time).units) * rate.units <= longest_step / 2
+}
+
+// More than half of the steps between neighboring samples are 0.75 of a period or less.
+pub spec fn is_mostly_short(samples: [Sample], rate: SamplingRate) -> Bool {
+  samples.size > 1 and 2 * short_steps(samples, samples.size - 1, rate) > samples.size - 1
+}
+
+// The number of short steps up to the sample at `last`.
+spec fn short_steps(samples: [Sample], last: Int, rate: SamplingRate) -> Int {
+  if not (0 < last < samples.size) { return 0 }
+  step = samples[last].time.units - samples[last - 1].time.units
+  short_steps(samples, last - 1, rate)
+    + if 4 * step * rate.units <= 3 * 1_000_000 * 1_000_000 { 1 } else { 0 }
+}
+
+pub fn rate_looks_too_low(samples: [Sample], rate: SamplingRate) -> Bool {
+  claim result == is_mostly_short(samples, rate)
+
+  if samples.is_empty() { return false }
+  var short_count = 0
+  for at in 1..samples.size {
+    if is_short(samples[at - 1], samples[at], rate) { short_count += 1 }
+  }
+
+  short_count * 2 > samples.size - 1
+}

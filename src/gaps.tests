@@ -1,5 +1,7 @@
+fn samples_at(times: [Timestamp]) -> List<Sample> { times.map(time => Sample { time, force: 0 }) }
+
 fn gaps_among(times: [Timestamp], rate: SamplingRate) -> List<Gap> {
-  find_gaps(times.map(time => Sample { time, force: 0 }), 0, times.size - 1, rate)
+  find_gaps(samples_at(times), 0, times.size - 1, rate)
 }
 
 test "a step of up to one and a half periods is jitter, and a longer one is a gap" {
@@ -21,4 +23,18 @@ test "a gap needs two samples" {
 
 test "the longest step at a huge rate doesn't overflow" {
   expect gaps_among([-1_000_000_000_000, 1_000_000_000_000], 9_000_000_000_000).size == 1
+}
+
+test "a step of up to three quarters of a period is short" {
+  expect rate_looks_too_low(samples_at([0, 0.0075]), 100)
+  expect not rate_looks_too_low(samples_at([0, 0.007501]), 100)
+  expect rate_looks_too_low(samples_at([0, 0.06]), 12.5)
+  expect not rate_looks_too_low(samples_at([0, 0.060001]), 12.5)
+}
+
+test "a rate looks too low only if more than half of the steps are short, gaps included" {
+  expect rate_looks_too_low(samples_at([0, 0.5, 900, 900.5]), 1)
+  expect not rate_looks_too_low(samples_at([0, 0.5, 900, 900.5, 901.5]), 1)
+  expect not rate_looks_too_low(samples_at([7]), 1)
+  expect not rate_looks_too_low([], 1)
 }

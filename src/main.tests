@@ -216,6 +216,100 @@ test "each rower's rests are their own" with scenarios {
   })
 }
 
+test "a rate that's too low gets a warning, and still decides what a gap is" with scenarios {
+  with_tool(() => {
+    write_lines("a.csv", "time,force 0,0 0.01,200 0.02,430 0.09,430 0.10,200 0.11,0")
+    expected = """
+      a.csv: 6 samples, 0 gaps
+      Most samples come too soon for --rate, so gaps may be missed. Check --rate, and the rower column.
+      stroke  start s  duration s  peak N  impulse N·s  strokes/min
+           1    0.005       0.103   430.0         38.1            -
+
+      Averages
+      rower  counted  left out  duration s  peak N  impulse N·s  strokes/min
+      a.csv        1         0       0.103   430.0         38.1            -
+
+      """
+    expect run_command("{newtons} --rate 10 a.csv") == CommandResult { stdout: expected }
+  })
+}
+
+test "each recording's steps are judged alone, and over half have to be short" with scenarios {
+  with_tool(() => {
+    write_lines(
+      "four.csv",
+      "time,rower,force 0,Ann,0 0.75,Ann,200 1.5,Ann,0 "
+        + "0,Bo,0 0.751,Bo,200 1.502,Bo,0 0,Cy,0 0.5,Cy,200 1.5,Cy,0 0,Di,0",
+    )
+    expected = """
+      Ann in four.csv: 3 samples, 0 gaps
+      Most samples come too soon for --rate, so gaps may be missed. Check --rate, and the rower column.
+      stroke  start s  duration s  peak N  impulse N·s  strokes/min
+           1    0.375       0.938   200.0        126.6            -
+
+      Bo in four.csv: 3 samples, 0 gaps
+      stroke  start s  duration s  peak N  impulse N·s  strokes/min
+           1    0.376       0.939   200.0        126.7            -
+
+      Cy in four.csv: 3 samples, 0 gaps
+      stroke  start s  duration s  peak N  impulse N·s  strokes/min
+           1    0.250       1.000   200.0        131.3            -
+
+      Di in four.csv: 1 sample, 0 gaps
+      No strokes: no reading is above the high threshold.
+
+      Averages
+      rower  counted  left out  duration s  peak N  impulse N·s  strokes/min
+      Ann          1         0       0.938   200.0        126.6            -
+      Bo           1         0       0.939   200.0        126.7            -
+      Cy           1         0       1.000   200.0        131.3            -
+      Di           0         0           -       -            -            -
+
+      """
+    expect run_command("{newtons} --rate 1 four.csv") == CommandResult { stdout: expected }
+  })
+}
+
+test "rowers under another heading get the warning, and the next file doesn't" with scenarios {
+  with_tool(() => {
+    write_lines("seats.csv", "time,seat,force 0,1,0 0.05,2,0 0.1,1,0 0.15,2,0 0.2,1,0")
+    write_lines("b.csv", "time,force 0,0 0.1,200 0.2,0")
+    expected = """
+      seats.csv: 5 samples, 0 gaps
+      Most samples come too soon for --rate, so gaps may be missed. Check --rate, and the rower column.
+      No strokes: no reading is above the high threshold.
+
+      b.csv: 3 samples, 0 gaps
+      stroke  start s  duration s  peak N  impulse N·s  strokes/min
+           1    0.050       0.125   200.0         16.9            -
+
+      Averages
+      rower      counted  left out  duration s  peak N  impulse N·s  strokes/min
+      seats.csv        0         0           -       -            -            -
+      b.csv            1         0       0.125   200.0         16.9            -
+
+      """
+    expect run_command("{newtons} --rate 10 seats.csv b.csv") == CommandResult { stdout: expected }
+  })
+}
+
+test "a row with no force makes no short step" with scenarios {
+  with_tool(() => {
+    write_lines("a.csv", "time,force 0,0 0.05, 0.1,200 0.15,NaN 0.2,200 0.25, 0.3,0")
+    expected = """
+      a.csv: 4 samples, 0 gaps
+      stroke  start s  duration s  peak N  impulse N·s  strokes/min
+           1    0.050       0.225   200.0         36.9            -
+
+      Averages
+      rower  counted  left out  duration s  peak N  impulse N·s  strokes/min
+      a.csv        1         0       0.225   200.0         36.9            -
+
+      """
+    expect run_command("{newtons} --rate 10 a.csv") == CommandResult { stdout: expected }
+  })
+}
+
 test "a name can't send escape codes to the terminal" with scenarios {
   with_tool(() => {
     write_readings("a.csv", "Ann\u{1b}[2J", "0 5 0")

@@ -3,11 +3,14 @@
 import random
 
 pub const options = "--low 20 --high 40 --rate 1"
+pub const too_soon = "Most samples come too soon for --rate, so gaps may be missed. Check --rate, and the rower column."
+
 const low = 20.0
 const high = 40.0
 
 pub table Step | seconds: F64 {
   early        | 0.625
+  short        | 0.75
   due          | 1.0
   late         | 1.25
   latest       | 1.5
@@ -119,6 +122,22 @@ fn is_rest(previous: ModelStroke, stroke: ModelStroke) -> Bool {
   stroke.start_micros() - previous.start_micros() > 10e6
 }
 
+// The lines between a recording's heading and its strokes.
+fn warnings(points: [Point]) -> List<Text> {
+  var short = 0, others = 0
+  for at in 1..points.size {
+    if points[at].time - points[at - 1].time <= 0.75 { short += 1 } else { others += 1 }
+  }
+
+  var lines = List<Text>()
+  if count_gaps(points) * 2 > points.size {
+    lines.push("Most samples are followed by a gap. Check --rate, and that times are in seconds.")
+  }
+
+  if short > others { lines.push(too_soon) }
+  lines
+}
+
 fn mean(values: [F64]) -> F64? {
   if values.is_empty() { none } else { values.sum() / F64(values.size) }
 }
@@ -153,6 +172,9 @@ fn expect_section(lines: [Str], recording: ModelRecording, edit rower: ModelRowe
   rows = lines.filter(line => line.starts_with(" "))
   expected = model_strokes(recording.points)
   expect rows.size == expected.size
+
+  // One line comes before the rows, with the columns' names or to say that there are no strokes.
+  expect lines[1..lines.size - rows.size - 1].join("\n") == warnings(recording.points).join("\n")
   rower.strokes.extend(expected)
 
   for at, stroke in expected {

@@ -4,7 +4,7 @@ import unicode
 import ./averages { Averages }
 import ./figures { absent }
 import ./flaws { Flaw }
-import ./gaps { find_gaps, gaps_between }
+import ./gaps { find_gaps, gaps_between, is_mostly_short, rate_looks_too_low }
 import ./means { Mean }
 import ./recordings { Recording, RowerId }
 import ./samples { Seconds }
@@ -17,6 +17,7 @@ pub type Section {
   file_name: Text,
   sample_count: Size,
   gap_count: Size,
+  is_rate_too_low: Bool,
   strokes: List<Stroke>,
 }
 
@@ -26,6 +27,7 @@ pub fn Section.of(recording: Recording, file_name: Str, settings: Settings) -> S
   claim result.strokes == find_strokes(recording.curve, settings)
   claim result.sample_count == count
     and result.gap_count == gaps_between(recording.curve.samples, 0, count - 1, settings.rate).size
+  claim result.is_rate_too_low == is_mostly_short(recording.curve.samples, settings.rate)
 
   samples = recording.curve.samples
   Section {
@@ -34,6 +36,7 @@ pub fn Section.of(recording: Recording, file_name: Str, settings: Settings) -> S
     file_name,
     sample_count: samples.size,
     gap_count: find_gaps(samples, 0, samples.size - 1, settings.rate).size,
+    is_rate_too_low: rate_looks_too_low(samples, settings.rate),
     strokes: find_strokes(recording.curve, settings),
   }
 }
@@ -50,6 +53,11 @@ fn Section.heading(self) -> Text {
   var heading = "{printf.replace_control_chars(title)}: {counts}\n"
   if @gap_count * 2 > @sample_count {
     heading += "Most samples are followed by a gap. Check --rate, and that times are in seconds.\n"
+  }
+
+  if @is_rate_too_low {
+    heading += "Most samples come too soon for --rate, so gaps may be missed. "
+    heading += "Check --rate, and the rower column.\n"
   }
 
   heading
