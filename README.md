@@ -81,6 +81,11 @@ These are proved for any one rower's samples, and any thresholds and sampling ra
   and no others. The gaps among them are just the real ones, even if the stroke is also cut off.
 - Jitter that changes a step by less than half a period neither looks like a gap nor hides one.
 - No impulse and no cycle covers any time in a gap.
+- No cycle of more than 10 seconds is part of a stroke rate, and every other is. So no rate is under
+  6 a minute. Whether a stroke counts, and its duration, peak and impulse, don't depend on rests.
+- A recording is marked for the warning that `--rate` looks too low just when more than half of its
+  steps are short. For three or more evenly spaced samples, that's just when a lost one would leave
+  no gap.
 - A stroke's start, end, peak, impulse and cycle are as described above, with the crossings rounded
   down to a microsecond.
 - The totals and counts behind the averages are those of the strokes that count, and would be the
@@ -106,9 +111,10 @@ The proofs take the libraries' own claims as given. They stop short of these, wh
   passing each recording to the report.
 - That a file given twice is refused, and that a line over the limit isn't read into memory.
 - The report's text: which name and figure go in which cell, the units and places, and the words and
-  times that it gives for a reason.
+  times that it gives for a reason. That includes printing each warning, and that it changes nothing
+  else.
 
 The tests run the whole command on generated files, with several rowers and missing forces, and
-compare every figure and reason with a separate model. They take times, forces and rates at their
+compare every figure, reason and warning with a separate model. They take times, forces and rates at their
 limits through to the printed averages, and cut files off at every byte. They also run 5,000 files
 at once, and two hours of an eight at 100 Hz, which takes about a second and 100 MB.

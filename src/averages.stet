@@ -42,6 +42,9 @@ pub fn Averages.of(strokes: [Stroke]) -> Averages {
     == strokes.sum(stroke => if stroke is :counted(_, some(cycle)) { cycle.units } else { 0 })
   claim result.cycle.fits_in_int()
 
+  // However long the crew sits still, a rower's rate is never under 6 a minute.
+  claim 6 * result.cycle.total() <= result.cycle.count * 60_000_000
+
   Averages {
     duration: Mean.of(strokes.filter_map(duration_of)),
     peak: Mean.of(strokes.filter_map(peak_of)),

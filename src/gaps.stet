@@ -107,3 +107,14 @@ pub fn rate_looks_too_low(samples: [Sample], rate: SamplingRate) -> Bool {
 
   short_count * 2 > samples.size - 1
 }
+
+// If the stated rate is so low that no lost sample would leave a gap, the coach is told. This takes
+// the samples to be evenly spaced, `step` microseconds apart.
+pub proof fn hidden_losses_get_a_warning(samples: [Sample], rate: SamplingRate, step: Int) {
+  require samples.size > 2
+  require every at in 1..samples.size {
+    samples[at].time.units - samples[at - 1].time.units == step
+  }
+
+  claim is_mostly_short(samples, rate) == not is_gap(samples[0], samples[2], rate)
+}

@@ -1,5 +1,5 @@
 // A model of the whole command, which follows the spec a sample at a time in floats and calls none
-// of the real code. main.tests compares every figure and reason in the report with it.
+// of the real code. main.tests compares every figure, reason and warning in the report with it.
 import random
 
 pub const options = "--low 20 --high 40 --rate 1"
