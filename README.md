@@ -115,6 +115,6 @@ The proofs take the libraries' own claims as given. They stop short of these, wh
   else.
 
 The tests run the whole command on generated files, with several rowers and missing forces, and
-compare every figure, reason and warning with a separate model. They take times, forces and rates at their
-limits through to the printed averages, and cut files off at every byte. They also run 5,000 files
-at once, and two hours of an eight at 100 Hz, which takes about a second and 100 MB.
+compare every figure, reason and warning with a separate model. They take times, forces and rates at
+their limits through to the printed averages, and cut files off at every byte. They also run 5,000
+files at once, and two hours of an eight at 100 Hz, which takes about a second and 100 MB.

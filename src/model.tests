@@ -3,8 +3,6 @@
 import random
 
 pub const options = "--low 20 --high 40 --rate 1"
-pub const too_soon = "Most samples come too soon for --rate, so gaps may be missed. Check --rate, and the rower column."
-
 const low = 20.0
 const high = 40.0
 
@@ -134,7 +132,13 @@ fn warnings(points: [Point]) -> List<Text> {
     lines.push("Most samples are followed by a gap. Check --rate, and that times are in seconds.")
   }
 
-  if short > others { lines.push(too_soon) }
+  if short > others {
+    lines.push(
+      "Most samples come too soon for --rate, so gaps may be missed. "
+        + "Check --rate, and the rower column."
+    )
+  }
+
   lines
 }
 

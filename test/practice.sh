@@ -26,3 +26,9 @@ for seat in 1 2 3 4 5 6 7 8; do
 done > expected
 tail -n 8 report | tr -s ' ' | diff expected -
 grep -qF 'left out: gap from 10.290 to 10.310 s' report
+if grep -q '^Most samples' report; then exit 1; fi
+
+# At a tenth of the true rate, everyone gets the warning, and seat 3's lost sample goes unseen.
+"$PROGRAM" --high 100 --low 50 --rate 10 practice.csv > report
+[ "$(grep -c '^Most samples come too soon for --rate' report)" = 8 ]
+tail -n 8 report | tr -s ' ' | grep -qxF 'seat3 2879 2 0.850 500.0 243.8 24.0'
