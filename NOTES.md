@@ -8,17 +8,24 @@ None.
 2. Every pull in the recording is listed, once.
 3. A stroke that's cut off by either end of the recording, or has a gap, is listed with its true
    reasons. Every other stroke is measured.
-4. A stroke that's left out never moves an average, or the strokes per minute.
+4. A stroke that's left out never moves an average, or the strokes per minute. All that it can do is
+   help to settle where a piece lies (rule 13).
 5. No impulse and no stroke rate is ever worked out across a gap.
 6. A stroke's impulse is the sum of the trapezoids under its own pull, and nothing else.
-7. One rower's readings never end up in another's figures, and a line that can't be read is never
-   passed over in silence.
+7. One rower's readings never end up in another's figures, except as rule 13 allows, and a line that
+   can't be read is never passed over in silence.
 8. No input makes the program crash.
 9. A cycle of more than 10 seconds is a rest, and is never part of a stroke rate. Every other cycle
    counts.
 10. A rest never changes which strokes count, or any duration, peak or impulse.
 11. The warning that samples come too soon appears just when more than half of a recording's steps
     are short, which is 0.75 of a sampling period or less. It changes nothing else in the report.
+12. Every listed stroke is in exactly one piece, or is outside pieces. Over those tables, each
+    rower's counts, totals and cycles add up to the ones behind their averages.
+13. Any stroke can help to settle where a piece lies. But a rower's means and rate in it come only
+    from their own counted strokes, and only `% of top` compares rowers.
+14. The pieces' times and figures don't depend on the order of the files, or on how rowers' rows are
+    mixed.
 
 ## Other rules
 - A reading that equals a threshold hasn't crossed it. `--low` has to be below `--high`.
@@ -43,3 +50,8 @@ None.
 - Times are shown to three places and other figures to one, with ties rounded away from zero. An
   average of nothing is shown as `-`.
 - If most of a recording's samples are followed by a gap, the report says to check the rate and units.
+- A piece's rows have the order and spelling of the averages, even if its own file has others.
+- The table of strokes outside pieces has a row for every rower too, even one with none there.
+- `% of top` is negative for a mean impulse below zero, if the highest mean is above zero.
+- With `--same-clock`, a rower's strokes from all their files count toward `--min-strokes`, even if
+  the files cover the same time, as a sculler's two oars do.
