@@ -8,7 +8,8 @@ import ./samples { Curve, Sample, Seconds, Timestamp }
 pub data Settings { thresholds: Thresholds, rate: SamplingRate }
 
 // The time from one stroke's start to the next one's. Anything longer is a rest.
-pub type Cycle = Seconds where it <= 10
+pub type Cycle = Seconds where it <= longest_cycle
+pub const longest_cycle: Seconds = 10
 
 // A stroke that's left out has no measurement, so there's nothing of it to average by mistake.
 // - `cycle` is the time since the stroke before began, if that one counts and no gap or rest is
@@ -17,6 +18,14 @@ pub type Cycle = Seconds where it <= 10
 pub type Stroke =
   | counted(Measurement, cycle: Cycle?)
   | left_out(seen_at: Timestamp, flaws: List<Flaw>)
+
+// The start that the report lists.
+pub fn Stroke.start(self) -> Timestamp {
+  match self {
+    :counted(found, _) => found.start
+    :left_out(seen_at, _) => seen_at
+  }
+}
 
 // The stroke is the pull's measurement if the pull is whole, and has its true reasons if it isn't.
 spec fn is_stroke_of(samples: [Sample], settings: Settings, pull: Pull, stroke: Stroke) -> Bool {
