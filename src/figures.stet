@@ -29,6 +29,13 @@ fn tenths_per_minute(cycle: Mean) -> i128? {
   i128(cycle.count).mul_div(10 * 60 * million, total, :half_up)
 }
 
+pub fn percentage(part: Mean, whole: Mean) -> Text {
+  tenths = part.thousandths_of(whole) else return absent
+  digits = tenths.magnitude.decimal().pad_start(2, '0')
+  sign = if tenths.negative { "-" } else { "" }
+  "{sign}{digits.first_bytes(digits.size - 1)}.{digits.last_bytes(1)}"
+}
+
 fn shown(steps: i128?, places: decimal.Places) -> Text {
   decimal.text(steps else return absent, places)
 }
@@ -49,4 +56,23 @@ test "strokes per minute are the cycles over their total time" {
 test "a mean of nothing isn't 0" {
   expect newtons(Mean.of([])) == "-"
   expect per_minute(Mean.of([])) == "-"
+}
+
+test "a percentage comes from unrounded means, and is rounded like any other figure" {
+  expect percentage(Mean.of([0, 0, 1]), Mean.of([0, 1])) == "66.7"
+  expect percentage(Mean.single(7), Mean.single(7)) == "100.0"
+  expect percentage(Mean.single(1), Mean.single(2000)) == "0.1"
+  expect percentage(Mean.single(-1), Mean.single(2000)) == "-0.1"
+  expect percentage(Mean.single(-1), Mean.single(2001)) == "0.0"
+}
+
+test "there's no percentage of nothing, or of a mean that isn't above 0" {
+  expect percentage(Mean.of([]), Mean.single(1)) == "-"
+  expect percentage(Mean.single(-1), each(Mean.of([]), Mean.of([1, -1]), Mean.of([0, -1]))) == "-"
+}
+
+test "a percentage may be beyond 128 bits" {
+  tiny = Mean.of(List.filled_by(1000, at => if at == 0 { 1 } else { 0 }))
+  expect percentage(Mean.single(-10_000_000_000_000_000_000_000_000_000_000_000), tiny)
+    == "-1{"0".repeat(39)}.0"
 }

@@ -1,4 +1,5 @@
 // Exact means, so that a figure is only rounded once.
+import big
 
 // This holds the largest impulse, which is far larger than any time or force.
 pub type Amount = i128 where -(1 << 116) <= it <= 1 << 116
@@ -66,6 +67,33 @@ pub fn Mean.in_steps_of(self, step: Size) -> i128? {
   (ceiling - step / 2) / step
 }
 
+// Returns the highest of the means that are of something, or a mean of nothing if there are none.
+pub fn Mean.highest(means: [Mean]) -> Mean {
+  var top = Mean.of([])
+  for mean in means {
+    if mean.count > 0 and (top.count == 0 or mean.is_above(top)) { top = mean }
+  }
+
+  top
+}
+
+fn Mean.is_above(self, other: Mean) -> Bool {
+  if @floor != other.floor { return @floor > other.floor }
+  i128(@remainder) * other.count > i128(other.remainder) * @count
+}
+
+// Returns the mean in thousandths of `whole`, or none if either is a mean of nothing or `whole`
+// isn't above 0. A large negative mean over a tiny whole is beyond 128 bits.
+pub fn Mean.thousandths_of(self, whole: Mean) -> big.Integer? {
+  if @count == 0 or whole.big_total().sign() <= 0 { return none }
+  dividend = @big_total().mul_int(whole.count).mul_int(1000)
+  dividend.div_rounded(whole.big_total().mul_int(@count), :half_up)
+}
+
+fn Mean.big_total(self) -> big.Integer {
+  big.Integer.from_i128(@floor).mul_int(@count).add_int(@remainder)
+}
+
 test "a mean is exact, whatever the signs" {
   expect Mean.of([1, 2, 4]) == Mean { floor: 2, remainder: 1, count: 3 }
   expect Mean.of([4, -9, 1]) == Mean { floor: -2, remainder: 2, count: 3 }
@@ -76,4 +104,10 @@ test "a mean that's a fraction short of a tie isn't rounded as one" {
   expect Mean.of([4, 6]).in_steps_of(10) == 1
   expect Mean.of([-4, -5]).in_steps_of(10) == 0
   expect Mean.of([-4, -6]).in_steps_of(10) == -1
+}
+
+test "the highest mean may be ahead by a fraction, or below 0" {
+  expect Mean.highest([Mean.of([1, 1, 2]), Mean.of([1, 2]), Mean.of([1])]) == Mean.of([1, 2])
+  expect Mean.highest([Mean.of([]), Mean.of([-3]), Mean.of([-2]), Mean.of([])]) == Mean.of([-2])
+  expect Mean.highest([Mean.of([])]).count == 0
 }
