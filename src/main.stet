@@ -1,4 +1,4 @@
-// strokes --high NEWTONS --low NEWTONS --rate HZ FILE...
+// strokes --high NEWTONS --low NEWTONS --rate HZ [--pieces [--min-strokes N]] FILE...
 must not panic
 
 import cli
@@ -7,8 +7,9 @@ import streams
 import system
 import ./gaps { SamplingRate }
 import ./input
+import ./pieces { MinStrokes }
 import ./pulls { Thresholds }
-import ./report { Section }
+import ./report { PieceOptions, Section }
 import ./samples { Force }
 import ./strokes { Settings }
 
@@ -16,15 +17,30 @@ import ./strokes { Settings }
 // Each FILE is a CSV with the columns time (seconds), force (newtons) and, optionally, rower.
 data Options {
   files: Files,
-  high: Force,         // a pull begins when force rises above this
-  low: Force,          // and ends when force falls below this
-  rate: SamplingRate,  // samples per second; a step of over 1.5 sampling periods is a gap
-} where low < high, "--low has to be below --high"
+  high: Force,               // a pull begins when force rises above this
+  low: Force,                // and ends when force falls below this
+  rate: SamplingRate,        // samples per second; a step of over 1.5 sampling periods is a gap
+  pieces: Bool,              // also report each piece, and compare the rowers in it
+  min_strokes: MinStrokes?,  // a piece needs this many strokes from some rower (default: 5)
+}
+  where low < high, "--low has to be below --high",
+    pieces or min_strokes is none, "--min-strokes needs --pieces"
+
+const default_min_strokes = 5
 
 type Files = List<cli.File> where it.size > 0
 
 Options is cli.Cli {
-  files as "FILE", high as "--high NEWTONS", low as "--low NEWTONS", rate as "--rate HZ"
+  files as "FILE",
+  high as "--high NEWTONS",
+  low as "--low NEWTONS",
+  rate as "--rate HZ",
+  min_strokes as "--min-strokes N"
+}
+
+fn Options.piece_options(self) -> PieceOptions? {
+  if not @pieces { return none }
+  PieceOptions { min_strokes: @min_strokes else default_min_strokes }
 }
 
 fn read_sections(file: cli.File, settings: Settings) -> List<Section> {
@@ -81,7 +97,7 @@ fn main() -> u8 {
     }
   }
 
-  io.with_stdout(add => add(report.text(sections))) catch e {
+  io.with_stdout(add => add(report.text(sections, options.piece_options()))) catch e {
     return give_up("the report is incomplete: {e}")
   }
 

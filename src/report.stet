@@ -6,6 +6,7 @@ import ./figures { absent }
 import ./flaws { Flaw }
 import ./gaps { find_gaps, gaps_between, is_mostly_short, rate_looks_too_low }
 import ./means { Mean }
+import ./pieces { BoatStroke, MinStrokes, Outing }
 import ./recordings { Recording, RowerId }
 import ./samples { Seconds }
 import ./strokes { Settings, Stroke, find_strokes }
@@ -41,9 +42,19 @@ pub fn Section.of(recording: Recording, file_name: Str, settings: Settings) -> S
   }
 }
 
-pub fn text(sections: [Section]) -> Text {
+pub data PieceOptions { min_strokes: MinStrokes }
+
+pub fn text(sections: [Section], piece_options: PieceOptions?) -> Text {
+  rowers = rowers_in(sections)
   var parts = sections.map(section => section.heading() + stroke_table(section.strokes))
-  parts.push("Averages\n" + averages_table(rowers_in(sections)))
+  parts.push("Averages\n" + averages_table(rowers))
+  if piece_options is some(options) {
+    for file_name, crew in crews_by_file(sections, rowers) {
+      place = " in {printf.replace_control_chars(file_name)}"
+      parts.append(piece_tables(crew, place, options.min_strokes))
+    }
+  }
+
   parts.join("\n")
 }
 
@@ -151,7 +162,10 @@ fn rowers_in(sections: [Section]) -> List<Rower> {
   rowers.values()
 }
 
-fn averages_table(rowers: [Rower]) -> Text {
+fn averages_table(rowers: [Rower]) -> Text { rower_table(averages_rows(rowers)) }
+
+// The headings, and then a row for each rower.
+fn averages_rows(rowers: [Rower]) -> List<List<Text>> {
   var rows: List<List<Text>> = [
     ["rower", "counted", "left out", "duration s", "peak N", "impulse N·s", "strokes/min"],
   ]
@@ -168,5 +182,69 @@ fn averages_table(rowers: [Rower]) -> Text {
     ])
   }
 
-  unicode.format_table(rows, [:left, :right, :right, :right, :right, :right, :right])
+  rows
+}
+
+fn rower_table(rows: [List<Text>]) -> Text {
+  unicode.format_table(rows, [:left, :right, :right, :right, :right, :right, :right, :right])
+}
+
+// Returns each file's rowers, in the order and spelling of `rowers`, with their strokes in that
+// file.
+fn crews_by_file(sections: [Section], rowers: [Rower]) -> Map<Text, List<Rower>> {
+  var crews = Map<Text, List<Rower>>()
+  for section in sections { crews[section.file_name] = [] }  // This keeps the files in order.
+
+  by_rower = sections.group_by(section => section.rower_id)
+  for rower in rowers {
+    own = by_rower.get(rower.id) else never
+    for section in own {
+      in_file = Rower { id: rower.id, name: rower.name, strokes: section.strokes }
+      crews.get_or_insert(section.file_name, []).push(in_file)
+    }
+  }
+
+  crews
+}
+
+// Returns a table for each piece, and then one for any other strokes. `place` goes in the headings.
+fn piece_tables(crew: [Rower], place: Str, min_strokes: MinStrokes) -> List<Text> {
+  outing = Outing.of(boat_strokes(crew), min_strokes)
+  var parts = List<Text>()
+  for at, piece in outing.pieces {
+    (first, last) = (piece[0].stroke.start(), piece[piece.size - 1].stroke.start())
+    heading = "Piece {at + 1}{place}: {seconds(first)} to {seconds(last)} s\n"
+    parts.push(heading + piece_table(crew_over(crew, piece)))
+  }
+
+  if outing.pieces.is_empty() { parts.push("No pieces{place}\n") }
+  if not outing.outside.is_empty() {
+    parts.push("Outside pieces{place}\n" + averages_table(crew_over(crew, outing.outside)))
+  }
+
+  parts
+}
+
+fn boat_strokes(crew: [Rower]) -> List<BoatStroke> {
+  crew.flat_map(rower => rower.strokes.map(stroke => BoatStroke { rower_id: rower.id, stroke }))
+}
+
+// Returns the same rowers, each with just their own among these strokes.
+fn crew_over(crew: [Rower], strokes: [BoatStroke]) -> List<Rower> {
+  by_rower = strokes.group_by(rowed => rowed.rower_id)
+  crew.map(rower => Rower {
+    id: rower.id,
+    name: rower.name,
+    strokes: if by_rower.get(rower.id) is some(own) { own.map(rowed => rowed.stroke) } else { [] },
+  })
+}
+
+fn piece_table(rowers: [Rower]) -> Text {
+  impulses = rowers.map(rower => Averages.of(rower.strokes).impulse)
+  top = Mean.highest(impulses)
+
+  var rows = averages_rows(rowers)
+  rows[0].push("% of top")
+  for at, impulse in impulses { rows[at + 1].push(figures.percentage(impulse, top)) }
+  rower_table(rows)
 }
