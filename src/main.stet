@@ -1,4 +1,5 @@
-// strokes --high NEWTONS --low NEWTONS --rate HZ [--pieces [--min-strokes N]] FILE...
+// strokes --high NEWTONS --low NEWTONS --rate HZ [--pieces [--min-strokes N] [--same-clock]]
+// FILE...
 must not panic
 
 import cli
@@ -22,9 +23,11 @@ data Options {
   rate: SamplingRate,        // samples per second; a step of over 1.5 sampling periods is a gap
   pieces: Bool,              // also report each piece, and compare the rowers in it
   min_strokes: MinStrokes?,  // a piece needs this many strokes from some rower (default: 5)
+  same_clock: Bool,          // find the pieces over all the files together
 }
   where low < high, "--low has to be below --high",
-    pieces or min_strokes is none, "--min-strokes needs --pieces"
+    pieces or min_strokes is none, "--min-strokes needs --pieces",
+    pieces or not same_clock, "--same-clock needs --pieces"
 
 const default_min_strokes = 5
 
@@ -40,7 +43,7 @@ Options is cli.Cli {
 
 fn Options.piece_options(self) -> PieceOptions? {
   if not @pieces { return none }
-  PieceOptions { min_strokes: @min_strokes else default_min_strokes }
+  PieceOptions { min_strokes: @min_strokes else default_min_strokes, is_same_clock: @same_clock }
 }
 
 fn read_sections(file: cli.File, settings: Settings) -> List<Section> {

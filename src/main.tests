@@ -433,6 +433,40 @@ test "each file has its own pieces" with scenarios {
   })
 }
 
+test "files on the same clock share their pieces" with scenarios {
+  with_tool(() => {
+    write_two_oars()
+    expected = """
+      Piece 1: 0.250 to 3.500 s
+      rower       counted  left out  duration s  peak N  impulse N·s  strokes/min  % of top
+      bow.csv           2         0       1.250   200.0        168.8         20.0      43.9
+      stroke.csv        2         0       1.625   400.0        384.4         20.0     100.0
+
+      Piece 2: 18.250 to 20.500 s
+      rower       counted  left out  duration s  peak N  impulse N·s  strokes/min  % of top
+      bow.csv           2         0       1.250   200.0        168.8         30.0      43.9
+      stroke.csv        1         0       1.625   400.0        384.4            -     100.0
+
+      """
+    expect_pieces("--min-strokes 2 --same-clock", "bow.csv stroke.csv", expected)
+  })
+}
+
+test "on the same clock a rower's files make one rower, but no cycle spans two" with scenarios {
+  with_tool(() => {
+    write_crew("one.csv", [("Ann", "0 200 0 200 0"), ("Bo", "0 400 0 0 0")])
+    write_lines("two.csv", "time,rower,force 5,ANN,0 6,ANN,0 7,ANN,400 8,ANN,0")
+    expected = """
+      Piece 1: 0.250 to 6.250 s
+      rower  counted  left out  duration s  peak N  impulse N·s  strokes/min  % of top
+      Ann          3         0       1.375   266.7        240.6         30.0      62.6
+      Bo           1         0       1.625   400.0        384.4            -     100.0
+
+      """
+    expect_pieces("--min-strokes 3 --same-clock", "one.csv two.csv", expected)
+  })
+}
+
 test "a file may have no piece, or no stroke at all" with scenarios {
   with_tool(() => {
     write_forces("a.csv", "0 200 0 200 0 200 0 200 0")
@@ -508,6 +542,7 @@ test "a wrong command line is refused" with scenarios {
     ("--low 2 --high 1000000001 --rate 1 a.csv", "--high"),
     ("--low 2 --high 4 a.csv", "--rate is needed"),
     ("--low 2 --high 4 --rate 1", "FILE"),
+    ("{newtons} --rate 1 --same-clock a.csv", "--same-clock needs --pieces"),
     ("{options} --min-strokes 5 a.csv", "--min-strokes needs --pieces"),
     ("{options} --pieces --min-strokes 0 a.csv", "--min-strokes: has to be from 1 to 1000"),
     ("{options} --pieces --min-strokes 1001 a.csv", "--min-strokes: has to be from 1 to 1000"),

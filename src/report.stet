@@ -42,13 +42,17 @@ pub fn Section.of(recording: Recording, file_name: Str, settings: Settings) -> S
   }
 }
 
-pub data PieceOptions { min_strokes: MinStrokes }
+pub data PieceOptions { min_strokes: MinStrokes, is_same_clock: Bool }
 
 pub fn text(sections: [Section], piece_options: PieceOptions?) -> Text {
   rowers = rowers_in(sections)
   var parts = sections.map(section => section.heading() + stroke_table(section.strokes))
   parts.push("Averages\n" + averages_table(rowers))
-  if piece_options is some(options) {
+  options = piece_options else return parts.join("\n")
+
+  if options.is_same_clock {
+    parts.append(piece_tables(rowers, "", options.min_strokes))
+  } else {
     for file_name, crew in crews_by_file(sections, rowers) {
       place = " in {printf.replace_control_chars(file_name)}"
       parts.append(piece_tables(crew, place, options.min_strokes))
