@@ -1,5 +1,5 @@
-// strokes --high NEWTONS --low NEWTONS --rate HZ [--pieces [--min-strokes N] [--same-clock]]
-// FILE...
+// strokes --high NEWTONS --low NEWTONS --rate HZ FILE...
+//   [--pieces [--min-strokes N] [--same-clock]]
 must not panic
 
 import cli

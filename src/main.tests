@@ -555,7 +555,13 @@ test "a wrong command line is refused" with scenarios {
   })
 }
 
-fn expect_agreement(logs: [model.Log]) {
+type FewStrokes = Int where 1 <= it <= 6
+
+fn piece_flags(min_strokes: FewStrokes, is_same_clock: Bool) -> Text {
+  "--pieces --min-strokes {min_strokes}{if is_same_clock { " --same-clock" } else { "" }}"
+}
+
+fn expect_agreement(logs: [model.Log], min_strokes: FewStrokes, is_same_clock: Bool) {
   var practice = model.Practice(), command: Text = model.options
   for at, log in logs {
     write_file("{at}.csv", practice.record("{at}.csv", log))
@@ -571,16 +577,67 @@ fn expect_agreement(logs: [model.Log]) {
 
   expect outcome.exit_code == 0 and outcome.stderr == ""
   practice.expect_report(outcome.stdout)
+
+  longer = run_command("{command} {piece_flags(min_strokes, is_same_clock)}")
+  expect longer.exit_code == 0 and longer.stderr == ""
+  tables = longer.stdout.strip_prefix("{outcome.stdout}\n") else panic("the plain report is first")
+  practice.expect_pieces(tables, min_strokes, is_same_clock)
 }
 
 type Logs = List<model.Log> where 1 <= it.size <= 3
 
-test "the report agrees with the model" (logs: Logs) with scenarios {
-  with_tool(() => expect_agreement(logs))
+test "the report agrees with the model" (logs: Logs, min_strokes: FewStrokes, is_same_clock: Bool)
+    with scenarios {
+  with_tool(() => expect_agreement(logs, min_strokes, is_same_clock))
 }
 
-test "the report agrees with the model on long recordings" (seed: u64) with scenarios {
-  with_tool(() => expect_agreement(model.long_logs(seed)))
+test "the report agrees with the model on long recordings" (seed: u64, is_same_clock: Bool)
+    with scenarios {
+  with_tool(() => expect_agreement(model.long_logs(seed), 5, is_same_clock))
+}
+
+test "the report agrees with the model on outings with rests" (
+  seed: u64,
+  min_strokes: FewStrokes,
+  is_same_clock: Bool,
+) with scenarios {
+  with_tool(() => expect_agreement(model.outing_logs(seed), min_strokes, is_same_clock))
+}
+
+// Returns each row after the averages with its table's heading, in lower case and sorted, since the
+// order and spelling of rowers do depend on who comes first.
+fn piece_rows(flags: Str, files: [(Text, model.Log)]) -> List<Text> {
+  var practice = model.Practice(), command = "{model.options} {flags}"
+  for (name, log) in files {
+    write_file(name, practice.record(name, log))
+    command += " {name}"
+  }
+
+  (_, rest) = run_command(command).stdout.cut_text("\nAverages\n")
+  tables = (rest else panic("a report has averages")).split_text("\n\n").list()[1..]
+  rows = tables.flat_map(table => {
+    lines = table.lines()
+    lines.map(line => "{lines[0]} {line}".lower_ascii())
+  })
+
+  rows.sorted()
+}
+
+test "pieces don't depend on the order of the files, or on how rows are mixed" (
+  seed: u64,
+  min_strokes: FewStrokes,
+  is_same_clock: Bool,
+) with scenarios {
+  logs = model.outing_logs(seed)
+  files = List.filled_by(logs.size, at => ("{at}.csv", logs[at]))
+  var reordered = files.reversed()
+  for edit file in reordered { file.1.rows.sort_by_int(row => -Int(row.0)) }
+
+  flags = piece_flags(min_strokes, is_same_clock)
+  with_tool(() => {
+    rows = piece_rows(flags, files)
+    expect rows.size > 0 and piece_rows(flags, reordered) == rows
+  })
 }
 
 // Returns the rows of figures, with single spaces, for forces that are `step` apart from `start`.

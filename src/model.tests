@@ -120,6 +120,14 @@ fn is_rest(previous: ModelStroke, stroke: ModelStroke) -> Bool {
   stroke.start_micros() - previous.start_micros() > 10e6
 }
 
+// The cycle that leads up to the stroke at `at`.
+fn model_cycle(strokes: [ModelStroke], at: Int) -> F64? {
+  (previous, stroke) = (try strokes.get(at - 1), strokes[at])
+  if not (previous.counts() and stroke.counts()) { return none }
+  if previous.gaps_before != stroke.gaps_before or is_rest(previous, stroke) { return none }
+  stroke.start - previous.start
+}
+
 // The lines between a recording's heading and its strokes.
 fn warnings(points: [Point]) -> List<Text> {
   var short = 0, others = 0
@@ -162,7 +170,13 @@ fn expect_cells(cells: [Str], expected: [F64?]) {
 }
 
 // One rower's readings in one file.
-data ModelRecording { rower: Text, title: Text, points: List<Point> = [], time: F64 = -3.0 }
+data ModelRecording {
+  file_name: Text,
+  rower: Text,
+  title: Text,
+  points: List<Point> = [],
+  time: F64 = -3.0,
+}
 
 // One rower's strokes and cycles from all the files.
 data ModelRower { name: Text, strokes: List<ModelStroke> = [], cycles: List<F64> = [] }
@@ -191,12 +205,9 @@ fn expect_section(lines: [Str], recording: ModelRecording, edit rower: ModelRowe
     }
 
     var rate: F64? = none
-    if expected.get(at - 1) is some(previous)
-        and previous.counts()
-        and previous.gaps_before == stroke.gaps_before
-        and not is_rest(previous, stroke) {
-      rower.cycles.push(stroke.start - previous.start)
-      rate = 60.0 / (stroke.start - previous.start)
+    if model_cycle(expected, at) is some(cycle) {
+      rower.cycles.push(cycle)
+      rate = 60.0 / cycle
     }
 
     duration = stroke.end - stroke.start
@@ -216,6 +227,106 @@ fn expect_averages(line: Str, rower: ModelRower) {
     mean(counted.map(stroke => stroke.impulse)),
     mean(rower.cycles).map(cycle => 60.0 / cycle),
   ])
+}
+
+fn ModelStroke.listed_micros(self) -> F64 {
+  if @counts() { @start_micros() } else { @seen_at * 1e6 }
+}
+
+// The first and last starts of a stretch, in microseconds.
+data Span { first: F64, last: F64 }
+
+fn Span.holds(self, stroke: ModelStroke) -> Bool { @first <= stroke.listed_micros() <= @last }
+
+// A stretch begins at a start with none in the 10 seconds before it, and ends at one with none
+// after.
+fn model_stretches(recordings: [ModelRecording]) -> List<Span> {
+  strokes = recordings.flat_map(recording => model_strokes(recording.points))
+  starts = strokes.map(stroke => stroke.listed_micros())
+  var firsts = starts.filter(start => not starts.any(other => 0.0 < start - other <= 10e6)).sorted()
+  var lasts = starts.filter(start => not starts.any(other => 0.0 < other - start <= 10e6)).sorted()
+  firsts.dedup()
+  lasts.dedup()
+  List.filled_by(firsts.size, at => Span { first: firsts[at], last: lasts[at] })
+}
+
+// Returns those of `names` who are in the recordings, with their strokes and cycles in the spans.
+fn rowers_within(recordings: [ModelRecording], names: [Text], spans: [Span]) -> List<ModelRower> {
+  var rowers = List<ModelRower>()
+  for name in names {
+    own = recordings.filter(recording => recording.rower.equals_no_case_ascii(name))
+    var rower = ModelRower { name }
+    for recording in own {
+      strokes = model_strokes(recording.points)
+      for at, stroke in strokes {
+        span = spans.first_where(span => span.holds(stroke)) else continue
+        rower.strokes.push(stroke)
+        if model_cycle(strokes, at) is some(cycle) {
+          expect span.holds(strokes[at - 1])
+          rower.cycles.push(cycle)
+        }
+      }
+    }
+
+    if not own.is_empty() { rowers.push(rower) }
+  }
+
+  rowers
+}
+
+fn ModelRower.mean_impulse(self) -> F64? {
+  mean(@strokes.filter(stroke => stroke.counts()).map(stroke => stroke.impulse))
+}
+
+fn expect_table(lines: [Str], rowers: [ModelRower], has_percentages: Bool) {
+  expect lines.size == rowers.size + 1 and lines[0].ends_with("% of top") == has_percentages
+  top = rowers.filter_map(rower => rower.mean_impulse()).max() else 0.0
+  for at, rower in rowers {
+    expect_averages(lines[at + 1], rower)
+    cells = lines[at + 1].words().list()
+    expect cells.size == if has_percentages { 8 } else { 7 }
+    if has_percentages {
+      percentage = if top > 0.0 { rower.mean_impulse().map(own => 100.0 * own / top) } else { none }
+      expect_cells(cells[7..], [percentage])
+    }
+  }
+}
+
+// Checks the tables of one outing, which are at the start of `parts`, and returns how many it has.
+fn expect_outing(
+  parts: [Str],
+  recordings: [ModelRecording],
+  names: [Text],
+  place: Str,
+  min_strokes: Int,
+) -> Int {
+  var count = 0, outside = List<Span>()
+  for span in model_stretches(recordings) {
+    rowers = rowers_within(recordings, names, [span])
+    if rowers.all(rower => rower.strokes.size < min_strokes) {
+      outside.push(span)
+      continue
+    }
+
+    lines = parts[count].lines()
+    count += 1
+    (title, times) = lines[0].cut_text(": ")
+    expect title == "Piece {count}{place}"
+    [first, "to", last, "s"] = (times else "").words().list() else panic("a piece has times")
+    expect_cells([first, last], [span.first / 1e6, span.last / 1e6])
+    expect_table(lines[1..], rowers, true)
+  }
+
+  if count == 0 {
+    expect parts[0].lines() == ["No pieces{place}"]
+    count += 1
+  }
+
+  if outside.is_empty() { return count }
+  lines = parts[count].lines()
+  expect lines[0] == "Outside pieces{place}"
+  expect_table(lines[1..], rowers_within(recordings, names, outside), false)
+  count + 1
 }
 
 // Two of these are the same rower.
@@ -247,6 +358,35 @@ pub fn long_logs(seed: u64) -> List<Log> {
   })
 }
 
+// The rowers in `long_logs` seldom all rest at once. These files have some of the crew rowing in
+// bursts on one clock, with rests on either side of 10 seconds.
+pub fn outing_logs(seed: u64) -> List<Log> {
+  var rng = random.new(seed), ticks = List<(Step, Bool)>()
+  for burst in 0..12 {
+    for _ in 0..1 + rng.below(20) {
+      ticks.push((Step.all[rng.below(Step.all.size)], burst % 2 == 0))
+    }
+  }
+
+  readings = Level.all.flat_map(level => List.filled(3, Reading.force(level))) + [:blank, :nan]
+  List.filled_by(3, _ => {
+    layout = Layout.all[rng.below(Layout.all.size)]
+    var crew: List<Spelling> = [if rng.below(2) == 0 { :bow } else { :loud_bow }, :bowman, :two]
+    rng.shuffle(edit crew)
+    crew.truncate(if layout is :no_rower { 1 } else { 1 + rng.below(3) })
+
+    var rows = List<(Spelling, Step, Reading)>()
+    for (step, is_rowing) in ticks {
+      for spelling in crew {
+        reading = if is_rowing { readings[rng.below(readings.size)] } else { :force(:slack) }
+        rows.push((spelling, step, reading))
+      }
+    }
+
+    Log { layout, rows }
+  })
+}
+
 fn Layout.line(self, time: Str, rower: Str, force: Str) -> Text {
   match self {
     :time_first => "{time},{rower},{force}\n"
@@ -266,7 +406,8 @@ pub fn Practice.record(edit self, file_name: Str, log: Log) -> Text {
   for (spelling, step, reading) in log.rows {
     rower = if log.layout is :no_rower { file_name } else { spelling.written }
     title: Text = if log.layout is :no_rower { file_name } else { "{rower} in {file_name}" }
-    edit own = recordings.get_or_insert(rower.lower_ascii(), ModelRecording { rower, title })
+    edit own =
+      recordings.get_or_insert(rower.lower_ascii(), ModelRecording { file_name, rower, title })
     own.time += step.seconds
     if reading is :force(level) {
       own.points.push(Point { time: own.time, force: level.newtons })
@@ -299,4 +440,19 @@ pub fn Practice.expect_report(self, report: Str) {
   averages = parts[@recordings.size].lines()[2..]
   expect averages.size == rowers.size
   for at, rower in rowers.values() { expect_averages(averages[at], rower) }
+}
+
+// Checks what --pieces adds to the report.
+pub fn Practice.expect_pieces(self, tables: Str, min_strokes: Int, is_same_clock: Bool) {
+  by_rower = @recordings.group_by(recording => recording.rower.lower_ascii())
+  names = by_rower.values().map(own => own[0].rower)
+  outings = @recordings.group_by(own => if is_same_clock { "" } else { " in {own.file_name}" })
+
+  parts = tables.split_text("\n\n").list()
+  var done = 0
+  for place, recordings in outings {
+    done += expect_outing(parts[done..], recordings, names, place, min_strokes)
+  }
+
+  expect done == parts.size
 }
