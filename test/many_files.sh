@@ -14,3 +14,10 @@ ulimit -t 10
 "$PROGRAM" --high 4 --low 2 --rate 1 *.csv > report
 echo 'Ann 5000 0 2.000 6.0 9.0 -' > expected
 tail -n 1 report | tr -s ' ' | diff expected -
+
+"$PROGRAM" --high 4 --low 2 --rate 1 --pieces *.csv > report
+[ "$(grep -c '^Outside pieces in' report)" = 5000 ]
+
+"$PROGRAM" --high 4 --low 2 --rate 1 --pieces --min-strokes 1000 --same-clock *.csv > report
+echo 'Ann 5000 0 2.000 6.0 9.0 - 100.0' > expected
+tail -n 1 report | tr -s ' ' | diff expected -

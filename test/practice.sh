@@ -32,3 +32,9 @@ if grep -q '^Most samples' report; then exit 1; fi
 "$PROGRAM" --high 100 --low 50 --rate 10 practice.csv > report
 [ "$(grep -c '^Most samples come too soon for --rate' report)" = 8 ]
 tail -n 8 report | tr -s ' ' | grep -qxF 'seat3 2879 2 0.850 500.0 243.8 24.0'
+
+# With no rest, the practice is one piece. Its last stroke is cut off, and is first seen at 110 N.
+"$PROGRAM" --high 100 --low 50 --rate 100 --pieces practice.csv > report
+sed 's/$/ 100.0/' expected > expected_piece
+tail -n 8 report | tr -s ' ' | diff expected_piece -
+[ "$(grep '^Piece' report)" = 'Piece 1 in practice.csv: 0.500 to 7200.110 s' ]
