@@ -69,6 +69,10 @@ pub fn Mean.in_steps_of(self, step: Size) -> i128? {
 
 // Returns the highest of the means that are of something, or a mean of nothing if there are none.
 pub fn Mean.highest(means: [Mean]) -> Mean {
+  claim (result.count > 0) == means.any(mean => mean.count > 0)
+  claim result.count == 0 or means.has(result)
+  claim every mean in means { not exceeds(mean, result) }
+
   var top = Mean.of([])
   for mean in means {
     if mean.count > 0 and (top.count == 0 or mean.is_above(top)) { top = mean }
@@ -77,7 +81,14 @@ pub fn Mean.highest(means: [Mean]) -> Mean {
   top
 }
 
+spec fn exceeds(mean: Mean, other: Mean) -> Bool {
+  mean.total() * other.count > other.total() * mean.count
+}
+
 fn Mean.is_above(self, other: Mean) -> Bool {
+  proved require @count > 0 and other.count > 0
+  claim result == exceeds(self, other)
+
   if @floor != other.floor { return @floor > other.floor }
   i128(@remainder) * other.count > i128(other.remainder) * @count
 }
@@ -85,12 +96,19 @@ fn Mean.is_above(self, other: Mean) -> Bool {
 // Returns the mean in thousandths of `whole`, or none if either is a mean of nothing or `whole`
 // isn't above 0. A large negative mean over a tiny whole is beyond 128 bits.
 pub fn Mean.thousandths_of(self, whole: Mean) -> big.Integer? {
+  claim (result is none) == (@count == 0 or whole.total() <= 0)
+  claim if result is some(share) {
+    is_nearest(share.value(), 1000 * @total() * whole.count, whole.total() * @count)
+  }
+
   if @count == 0 or whole.big_total().sign() <= 0 { return none }
   dividend = @big_total().mul_int(whole.count).mul_int(1000)
   dividend.div_rounded(whole.big_total().mul_int(@count), :half_up)
 }
 
 fn Mean.big_total(self) -> big.Integer {
+  claim result.value() == @total()
+
   big.Integer.from_i128(@floor).mul_int(@count).add_int(@remainder)
 }
 

@@ -6,7 +6,7 @@ import ./figures { absent }
 import ./flaws { Flaw }
 import ./gaps { find_gaps, gaps_between, is_mostly_short, rate_looks_too_low }
 import ./means { Mean }
-import ./pieces { BoatStroke, MinStrokes, Outing }
+import ./pieces { BoatStroke, MinStrokes, Outing, outing_adds_up, rowed_by }
 import ./recordings { Recording, RowerId }
 import ./samples { Seconds }
 import ./strokes { Settings, Stroke, find_strokes }
@@ -170,6 +170,8 @@ fn averages_table(rowers: [Rower]) -> Text { rower_table(averages_rows(rowers)) 
 
 // The headings, and then a row for each rower.
 fn averages_rows(rowers: [Rower]) -> List<List<Text>> {
+  claim result.size == rowers.size + 1
+
   var rows: List<List<Text>> = [
     ["rower", "counted", "left out", "duration s", "peak N", "impulse N·s", "strokes/min"],
   ]
@@ -196,6 +198,8 @@ fn rower_table(rows: [List<Text>]) -> Text {
 // Returns each file's rowers, in the order and spelling of `rowers`, with their strokes in that
 // file.
 fn crews_by_file(sections: [Section], rowers: [Rower]) -> Map<Text, List<Rower>> {
+  proved require every rower in rowers { is_rower_in(sections, rower) }
+
   var crews = Map<Text, List<Rower>>()
   for section in sections { crews[section.file_name] = [] }  // This keeps the files in order.
 
@@ -229,18 +233,93 @@ fn piece_tables(crew: [Rower], place: Str, min_strokes: MinStrokes) -> List<Text
   parts
 }
 
+spec fn lists_each_once(crew: [Rower]) -> Bool {
+  every later in 0..crew.size {
+    every earlier in 0..later { crew[earlier].id != crew[later].id }
+  }
+}
+
 fn boat_strokes(crew: [Rower]) -> List<BoatStroke> {
-  crew.flat_map(rower => rower.strokes.map(stroke => BoatStroke { rower_id: rower.id, stroke }))
+  claim if lists_each_once(crew) {
+    every rower in crew { rowed_by(rower.id, result) == rower.strokes }
+  }
+
+  var strokes = List<BoatStroke>()
+  for at, rower in crew {
+    invariant if lists_each_once(crew) {
+      every seat, other in crew {
+        rowed_by(other.id, strokes) == if seat < at { other.strokes } else { [] }
+      }
+    }
+
+    own = rower.strokes.map(stroke => BoatStroke { rower_id: rower.id, stroke })
+    prove every other in crew {
+      rowed_by(other.id, strokes + own)
+        == rowed_by(other.id, strokes) + if other.id == rower.id { rower.strokes } else { [] }
+    } by {
+      adding_own_strokes(other.id, strokes, rower, own)
+    }
+
+    strokes.append(own)
+  }
+
+  strokes
+}
+
+proof fn adding_own_strokes(
+  rower_id: RowerId,
+  strokes: [BoatStroke],
+  rower: Rower,
+  own: [BoatStroke],
+) {
+  require own == rower.strokes.map(stroke => BoatStroke { rower_id: rower.id, stroke })
+
+  claim rowed_by(rower_id, strokes + own)
+    == rowed_by(rower_id, strokes) + if rower_id == rower.id { rower.strokes } else { [] }
+
+  filter_join(strokes, own, rowed => rowed.rower_id == rower_id)
+  prove rowed_by(rower_id, strokes + own) == rowed_by(rower_id, strokes) + rowed_by(rower_id, own)
+  if rower_id == rower.id {
+    filter_all(own, rowed => rowed.rower_id == rower_id)
+  } else {
+    filter_none(own, rowed => rowed.rower_id == rower_id)
+  }
 }
 
 // Returns the same rowers, each with just their own among these strokes.
 fn crew_over(crew: [Rower], strokes: [BoatStroke]) -> List<Rower> {
+  claim result.size == crew.size
+  claim every at, rower in result {
+    rower.id == crew[at].id
+      and rower.name == crew[at].name
+      and rower.strokes == rowed_by(rower.id, strokes)
+  }
+
   by_rower = strokes.group_by(rowed => rowed.rower_id)
   crew.map(rower => Rower {
     id: rower.id,
     name: rower.name,
     strokes: if by_rower.get(rower.id) is some(own) { own.map(rowed => rowed.stroke) } else { [] },
   })
+}
+
+// Whatever is added up over a rower's strokes, the tables' totals come to the whole. That covers
+// each count and total that `Averages.of` claims.
+pub proof fn tables_add_up(
+  crew: [Rower],
+  min_strokes: MinStrokes,
+  rower: Rower,
+  value_of: fn(Stroke) -> Int,
+) {
+  spec outing = Outing.of(boat_strokes(crew), min_strokes)
+
+  require lists_each_once(crew) and crew.has(rower)
+
+  claim outing.pieces.sum(piece => rowed_by(rower.id, piece).sum(value_of))
+      + rowed_by(rower.id, outing.outside).sum(value_of)
+    == rower.strokes.sum(value_of)
+
+  outing_adds_up(boat_strokes(crew), min_strokes, rower.id, value_of)
 }
 
 fn piece_table(rowers: [Rower]) -> Text {
