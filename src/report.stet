@@ -195,18 +195,50 @@ fn rower_table(rows: [List<Text>]) -> Text {
   unicode.format_table(rows, [:left, :right, :right, :right, :right, :right, :right, :right])
 }
 
+spec fn is_rower_of(section: Section, rower: Rower) -> Bool {
+  rower.id == section.rower_id and rower.strokes == section.strokes
+}
+
+spec fn is_in_crew(section: Section, crews: Map<Text, List<Rower>>) -> Bool {
+  crews.get(section.file_name) is some(crew) and any rower in crew { is_rower_of(section, rower) }
+}
+
 // Returns each file's rowers, in the order and spelling of `rowers`, with their strokes in that
 // file.
 fn crews_by_file(sections: [Section], rowers: [Rower]) -> Map<Text, List<Rower>> {
   proved require every rower in rowers { is_rower_in(sections, rower) }
 
+  // No file's crew has strokes from another file, or under another rower.
+  claim every file_name, crew in result {
+    every rower in crew {
+      any section in sections {
+        section.file_name == file_name and is_rower_of(section, rower)
+      }
+    }
+  }
+
+  // Nobody is missing from their file's crew.
+  claim every section in sections {
+    if rowers.any(rower => rower.id == section.rower_id) { is_in_crew(section, result) }
+  }
+
   var crews = Map<Text, List<Rower>>()
   for section in sections { crews[section.file_name] = [] }  // This keeps the files in order.
 
   by_rower = sections.group_by(section => section.rower_id)
-  for rower in rowers {
+  for at, rower in rowers {
+    invariant every section in sections {
+      if rowers[..at].any(done => done.id == section.rower_id) { is_in_crew(section, crews) }
+    }
+
     own = by_rower.get(rower.id) else never
-    for section in own {
+    for added, section in own {
+      invariant every other in sections {
+        if rowers[..at].any(done => done.id == other.rower_id) { is_in_crew(other, crews) }
+      }
+
+      invariant every done in own[..added] { is_in_crew(done, crews) }
+
       in_file = Rower { id: rower.id, name: rower.name, strokes: section.strokes }
       crews.get_or_insert(section.file_name, []).push(in_file)
     }
