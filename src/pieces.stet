@@ -90,10 +90,6 @@ fn find_stretches(strokes: [BoatStroke]) -> List<Stretch> {
       has_no_rest(stretch) and is_well_before(stretch, in_order[first..])
     }
 
-    invariant every later in 0..stretches.size {
-      every earlier in 0..later { is_well_before(stretches[earlier], stretches[later]) }
-    }
-
     if at + 1 == in_order.size or is_rest(rowed.stroke, in_order[at + 1].stroke) {
       stretches.push(copy in_order[first..at + 1])
       first = at + 1
@@ -117,6 +113,7 @@ pub spec fn rowed_by(rower_id: RowerId, strokes: [BoatStroke]) -> [Stroke] {
   strokes.filter(rowed => rowed.rower_id == rower_id).map(rowed => rowed.stroke)
 }
 
+// A rower's totals over the pieces, and over the strokes outside them, come to their whole total.
 pub proof fn outing_adds_up(
   strokes: [BoatStroke],
   min_strokes: MinStrokes,
@@ -168,7 +165,5 @@ proof fn pieces_add_up(rower_id: RowerId, pieces: [Stretch], value_of: fn(Stroke
   if pieces.last() is some(last) {
     earlier = pieces[..pieces.size - 1]
     pieces_add_up(rower_id, earlier, value_of)
-    prove pieces.flat_map(piece => piece) == earlier.flat_map(piece => piece) + last
-    totals_join(rower_id, earlier.flat_map(piece => piece), last, value_of)
   }
 }

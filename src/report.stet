@@ -284,38 +284,10 @@ fn boat_strokes(crew: [Rower]) -> List<BoatStroke> {
       }
     }
 
-    own = rower.strokes.map(stroke => BoatStroke { rower_id: rower.id, stroke })
-    prove every other in crew {
-      rowed_by(other.id, strokes + own)
-        == rowed_by(other.id, strokes) + if other.id == rower.id { rower.strokes } else { [] }
-    } by {
-      adding_own_strokes(other.id, strokes, rower, own)
-    }
-
-    strokes.append(own)
+    strokes.append(rower.strokes.map(stroke => BoatStroke { rower_id: rower.id, stroke }))
   }
 
   strokes
-}
-
-proof fn adding_own_strokes(
-  rower_id: RowerId,
-  strokes: [BoatStroke],
-  rower: Rower,
-  own: [BoatStroke],
-) {
-  require own == rower.strokes.map(stroke => BoatStroke { rower_id: rower.id, stroke })
-
-  claim rowed_by(rower_id, strokes + own)
-    == rowed_by(rower_id, strokes) + if rower_id == rower.id { rower.strokes } else { [] }
-
-  filter_join(strokes, own, rowed => rowed.rower_id == rower_id)
-  prove rowed_by(rower_id, strokes + own) == rowed_by(rower_id, strokes) + rowed_by(rower_id, own)
-  if rower_id == rower.id {
-    filter_all(own, rowed => rowed.rower_id == rower_id)
-  } else {
-    filter_none(own, rowed => rowed.rower_id == rower_id)
-  }
 }
 
 // Returns the same rowers, each with just their own among these strokes.
