@@ -33,6 +33,52 @@ newtons. `--rate` is the sensors' samples per second. You can name several files
 
 It exits with 0 after a report, with 1 if a file can't be used, and with 2 for a wrong option.
 
+## Pieces
+An outing is rowed in pieces, with rests between them. `--pieces` prints the same report, and then
+each piece:
+
+    tmp/strokes --high 100 --low 50 --rate 1 --pieces examples/outing.csv
+
+That report ends with:
+
+    Averages
+    rower  counted  left out  duration s  peak N  impulse N·s  strokes/min
+    Ann         10         0       1.663   450.0        435.9         24.0
+    Bo          10         0       1.450   360.0        337.1         23.3
+
+    Piece 1 in examples/outing.csv: 0.250 to 12.500 s
+    rower  counted  left out  duration s  peak N  impulse N·s  strokes/min  % of top
+    Ann          5         0       1.625   400.0        384.4         20.0     100.0
+    Bo           5         0       1.250   200.0        168.8         20.0      43.9
+
+    Piece 2 in examples/outing.csv: 37.167 to 45.200 s
+    rower  counted  left out  duration s  peak N  impulse N·s  strokes/min  % of top
+    Ann          5         0       1.700   500.0        487.5         30.0      82.7
+    Bo           4         0       1.750   600.0        589.6         30.0     100.0
+
+    Outside pieces in examples/outing.csv
+    rower  counted  left out  duration s  peak N  impulse N·s  strokes/min
+    Ann          0         0           -       -            -            -
+    Bo           1         0       1.250   200.0        168.8            -
+
+- **A piece belongs to the whole boat.** All of a file's strokes, counted or left out, are taken in
+  order of start. A new stretch begins wherever a start is more than 10 seconds after the one before,
+  so one rower can sit out without ending it. A piece's times are its first and last starts.
+- **`--min-strokes N`.** A stretch is a piece if some rower has at least N strokes in it, counted or
+  left out. N is from 1 to 1000, and is 5 if you don't give it. The strokes of shorter stretches, such
+  as taps to straighten the boat, are outside pieces, and share the last table.
+- **The figures** follow the averages' rules, over each rower's own strokes in the piece. `% of top`
+  is a rower's mean impulse as a percentage of the highest in the piece, from unrounded means. It's
+  `-` if the rower has no counted stroke there, or the highest mean isn't above zero.
+- **`--same-clock`.** Each file has its own pieces, numbered from 1. If you have a file for each oar,
+  add `--same-clock` to find them over all the files together. A rower who's in several files is
+  then one rower, but no stroke or cycle runs from one file into another.
+
+`--min-strokes` and `--same-clock` both need `--pieces`. There are three limits:
+- Paddling above `--high` through a rest joins two pieces.
+- A gap that hides everyone's strokes for over 10 seconds splits a piece.
+- `--same-clock` is taken on trust. Nothing checks that the files' clocks agree.
+
 ## Input
 Each file is a CSV in UTF-8, with a header:
 
@@ -104,6 +150,19 @@ These are proved for any files:
   nobody else's.
 - No input makes the program panic, as by an overflow. That doesn't cover running out of memory.
 
+These are proved of the pieces, for any strokes and any `--min-strokes`:
+- Every stroke is in exactly one piece, or is outside pieces.
+- A stretch has its strokes in order of start, with no step of over 10 seconds, and every start in
+  it is over 10 seconds after all those of earlier stretches. It's a piece just when some rower has
+  enough strokes in it.
+- A rower's strokes in a piece, or outside pieces, are all of their own there and nobody else's.
+  Over one file's tables, or those of `--same-clock`, each rower's counts, totals and cycles add up
+  to those of the strokes that they had to begin with.
+- The crew that a file's pieces are found from has all of that file's recordings, each under its
+  own rower, and none from another file.
+- The highest of some means is one of them, and none is above it. A percentage of it is the nearest
+  tenth to the exact one, and is missing just for a mean of nothing or a highest that isn't above 0.
+
 The proofs take the libraries' own claims as given. They stop short of these, which are only tested:
 - Turning a cell into a number or a missing sample, and which spellings are the same name or heading.
 - That a good file is accepted, and the message for a bad one.
@@ -113,8 +172,12 @@ The proofs take the libraries' own claims as given. They stop short of these, wh
 - The report's text: which name and figure go in which cell, the units and places, and the words and
   times that it gives for a reason. That includes printing each warning, and that it changes nothing
   else.
+- How the steps for pieces are joined up: which time is a stroke's start, which strokes and means
+  go into each table, the headings, and that several files' tables add up to the averages.
+- That the pieces don't depend on the order of the files, or on how rowers' rows are mixed.
 
 The tests run the whole command on generated files, with several rowers and missing forces, and
-compare every figure, reason and warning with a separate model. They take times, forces and rates at
-their limits through to the printed averages, and cut files off at every byte. They also run 5,000
-files at once, and two hours of an eight at 100 Hz, which takes about a second and 100 MB.
+compare every figure, reason, warning and piece with a separate model. They take times, forces and
+rates at their limits through to the printed averages, and cut files off at every byte. They also run
+5,000 files at once, 50,000 pieces, and two hours of an eight at 100 Hz. That last takes about a
+second and 100 MB, with or without `--pieces`.
