@@ -159,7 +159,7 @@ These are proved of the pieces, for any strokes and any `--min-strokes`:
   Over one file's tables, or those of `--same-clock`, each rower's counts, totals and cycles add up
   to those of the strokes that they had to begin with.
 - The crew that a file's pieces are found from has all of that file's recordings, each under its
-  own rower, and none from another file.
+  own rower, and none from another file. Given one recording for each rower, nobody is in it twice.
 - The highest of some means is one of them, and none is above it. A percentage of it is the nearest
   tenth to the exact one, and is missing just for a mean of nothing or a highest that isn't above 0.
 

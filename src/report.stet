@@ -203,6 +203,16 @@ spec fn is_in_crew(section: Section, crews: Map<Text, List<Rower>>) -> Bool {
   crews.get(section.file_name) is some(crew) and any rower in crew { is_rower_of(section, rower) }
 }
 
+// No file has two sections for one rower.
+spec fn has_no_repeat(sections: [Section]) -> Bool {
+  every later in 0..sections.size {
+    every earlier in 0..later {
+      sections[earlier].file_name != sections[later].file_name
+        or sections[earlier].rower_id != sections[later].rower_id
+    }
+  }
+}
+
 // Returns each file's rowers, in the order and spelling of `rowers`, with their strokes in that
 // file.
 fn crews_by_file(sections: [Section], rowers: [Rower]) -> Map<Text, List<Rower>> {
@@ -222,6 +232,11 @@ fn crews_by_file(sections: [Section], rowers: [Rower]) -> Map<Text, List<Rower>>
     if rowers.any(rower => rower.id == section.rower_id) { is_in_crew(section, result) }
   }
 
+  // Nobody is in it twice, which `tables_add_up` needs.
+  claim if has_no_repeat(sections) and lists_each_once(rowers) {
+    every _, crew in result { lists_each_once(crew) }
+  }
+
   var crews = Map<Text, List<Rower>>()
   for section in sections { crews[section.file_name] = [] }  // This keeps the files in order.
 
@@ -231,13 +246,24 @@ fn crews_by_file(sections: [Section], rowers: [Rower]) -> Map<Text, List<Rower>>
       if rowers[..at].any(done => done.id == section.rower_id) { is_in_crew(section, crews) }
     }
 
+    invariant every _, crew in crews {
+      every member in crew { rowers[..at].any(done => done.id == member.id) }
+    }
+
     own = by_rower.get(rower.id) else never
+    prove if has_no_repeat(sections) { has_no_repeat(own) }
     for added, section in own {
       invariant every other in sections {
         if rowers[..at].any(done => done.id == other.rower_id) { is_in_crew(other, crews) }
       }
 
       invariant every done in own[..added] { is_in_crew(done, crews) }
+      invariant every file_name, crew in crews {
+        every member in crew {
+          rowers[..at].any(done => done.id == member.id)
+            or (member.id == rower.id and own[..added].any(done => done.file_name == file_name))
+        }
+      }
 
       in_file = Rower { id: rower.id, name: rower.name, strokes: section.strokes }
       crews.get_or_insert(section.file_name, []).push(in_file)
