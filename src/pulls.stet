@@ -38,6 +38,8 @@ pub fn find_pulls(samples: [Sample], thresholds: Thresholds) -> List<Pull> {
   var pulls = List<Pull>(), lead_in: Size = 0
   while lead_in < samples.size {
     invariant lead_in == 0 or lead_in > samples.size or samples[lead_in - 1].force < thresholds.low
+
+    // Each pull so far has ended before the search resumes, so no two can overlap.
     invariant every pull in pulls { is_pull(samples, thresholds, pull) and pull.fall < lead_in }
 
     rest = samples[lead_in..]
