@@ -1,7 +1,11 @@
 # Notes
 
 ## Open questions
-None.
+- **What should `--base N` show just after a gap, a rest or a stroke that's left out?** Its ticket
+  goes back N rows whatever is there, which would break rules 4, 5 and 9, and SPEC.md's rule on gaps.
+  So it stops at such a break, as it does at the top of a table (rule 15). Strokes at 0.5, 2.5, 19.5,
+  21.5 and 24.5 s show `-`, 30.0, `-`, 30.0 and 24.0 with `--base 3`, where the ticket's words give
+  `-`, 30.0, 6.3, 8.6 and 8.2. Would you rather see `-` until there are N cycles after the break?
 
 ## Rules that must always hold
 1. Noise around one threshold never splits a stroke in two.
@@ -26,6 +30,10 @@ None.
     from their own counted strokes, and only `% of top` compares rowers.
 14. The pieces' times and figures don't depend on the order of the files, or on how rowers' rows are
     mixed.
+15. With `--base N`, a stroke's rate is timed over the cycles that lead up to it: N of them, or all
+    that there are since the top of its table, a gap, a rest or a stroke that's left out. So a stroke
+    shows `-` with every base or with none.
+16. `--base` changes only the `strokes/min` column of the stroke tables. Without it, the base is 1.
 
 ## Other rules
 - A reading that equals a threshold hasn't crossed it. `--low` has to be below `--high`.
@@ -46,6 +54,7 @@ None.
   force then goes straight up. If force goes down instead, no stroke is listed.
 - Force that's up on both sides of a gap is one stroke, which is left out.
 - A rest is judged by the two strokes' starts to the microsecond, and not by the three places shown.
+- With `--base`, each cycle is judged as a rest by itself. Together they may take over 10 seconds.
 - A stroke that's left out shows all its reasons, and its start is its first sample above `--high`.
 - Times are shown to three places and other figures to one, with ties rounded away from zero. An
   average of nothing is shown as `-`.
