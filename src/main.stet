@@ -1,5 +1,5 @@
 // strokes --high NEWTONS --low NEWTONS --rate HZ FILE...
-//   [--pieces [--min-strokes N] [--same-clock]]
+//   [--base N] [--pieces [--min-strokes N] [--same-clock]]
 must not panic
 
 import cli
@@ -12,6 +12,7 @@ import ./pieces { MinStrokes }
 import ./pulls { Thresholds }
 import ./report { PieceOptions, Section }
 import ./samples { Force }
+import ./stopwatch { Base }
 import ./strokes { Settings }
 
 // Splits recorded oar force into rowing strokes, and measures each one.
@@ -21,6 +22,7 @@ data Options {
   high: Force,               // a pull begins when force rises above this
   low: Force,                // and ends when force falls below this
   rate: SamplingRate,        // samples per second; a step of over 1.5 sampling periods is a gap
+  base: Base = 1,            // time strokes/min over N strokes (1 to 10), up to a gap or rest
   pieces: Bool,              // also report each piece, and compare the rowers in it
   min_strokes: MinStrokes?,  // a piece needs this many strokes from some rower (default: 5)
   same_clock: Bool,          // find the pieces over all the files together
@@ -38,6 +40,7 @@ Options is cli.Cli {
   high as "--high NEWTONS",
   low as "--low NEWTONS",
   rate as "--rate HZ",
+  base as "--base N",
   min_strokes as "--min-strokes N"
 }
 
@@ -100,9 +103,8 @@ fn main() -> u8 {
     }
   }
 
-  io.with_stdout(add => add(report.text(sections, options.piece_options()))) catch e {
-    return give_up("the report is incomplete: {e}")
-  }
+  text = report.text(sections, options.base, options.piece_options())
+  io.with_stdout(add => add(text)) catch e { return give_up("the report is incomplete: {e}") }
 
   0
 }

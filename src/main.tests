@@ -503,6 +503,117 @@ test "a file's rowers have the order and spelling of the averages" with scenario
   })
 }
 
+const uneven_forces = "0 200 0 0 200 0 200 0 0 0 200 0 200 0 200 0"
+
+test "--base times each stroke's rate over several strokes" with scenarios {
+  with_tool(() => {
+    write_forces("a.csv", uneven_forces)
+    expected = """
+      a.csv: 16 samples, 0 gaps
+      stroke  start s  duration s  peak N  impulse N·s  strokes/min
+           1    0.500       1.250   200.0        168.8            -
+           2    3.500       1.250   200.0        168.8         20.0
+           3    5.500       1.250   200.0        168.8         24.0
+           4    9.500       1.250   200.0        168.8         20.0
+           5   11.500       1.250   200.0        168.8         22.5
+           6   13.500       1.250   200.0        168.8         22.5
+
+      Averages
+      rower  counted  left out  duration s  peak N  impulse N·s  strokes/min
+      a.csv        6         0       1.250   200.0        168.8         23.1
+
+      """
+    expect run_command("{newtons} --rate 1 --base 3 a.csv") == CommandResult { stdout: expected }
+  })
+}
+
+test "a base of 1 is the same as none" with scenarios {
+  with_tool(() => {
+    write_forces("a.csv", uneven_forces)
+    expected = """
+      a.csv: 16 samples, 0 gaps
+      stroke  start s  duration s  peak N  impulse N·s  strokes/min
+           1    0.500       1.250   200.0        168.8            -
+           2    3.500       1.250   200.0        168.8         20.0
+           3    5.500       1.250   200.0        168.8         30.0
+           4    9.500       1.250   200.0        168.8         15.0
+           5   11.500       1.250   200.0        168.8         30.0
+           6   13.500       1.250   200.0        168.8         30.0
+
+      Averages
+      rower  counted  left out  duration s  peak N  impulse N·s  strokes/min
+      a.csv        6         0       1.250   200.0        168.8         23.1
+
+      """
+    expect run_command("{newtons} --rate 1 {each("--base 1 a.csv", "a.csv")}")
+      == CommandResult { stdout: expected }
+  })
+}
+
+test "a base may be more than the strokes, and one that's left out has no rate" with scenarios {
+  with_tool(() => {
+    write_forces("a.csv", "-250 250 0 0 200 0 0 0 200 0 0 200 0 0 200 0 0 200")
+    expected = """
+      a.csv: 18 samples, 0 gaps
+      stroke  start s  duration s  peak N  impulse N·s  strokes/min
+           1    0.700       1.100   250.0        172.5            -
+           2    3.500       1.250   200.0        168.8         21.4
+           3    7.500       1.250   200.0        168.8         17.6
+           4   10.500       1.250   200.0        168.8         18.4
+           5   13.500       1.250   200.0        168.8         18.8
+           6   17.000           -       -            -            -  left out: cut off by the end of the recording
+
+      Averages
+      rower  counted  left out  duration s  peak N  impulse N·s  strokes/min
+      a.csv        5         1       1.220   210.0        169.5         18.8
+
+      """
+    expect run_command("{newtons} --rate 1 --base 10 a.csv") == CommandResult { stdout: expected }
+  })
+}
+
+test "a base goes back in the rower's own table, and leaves the pieces alone" with scenarios {
+  with_tool(() => {
+    write_crew("pair.csv", [
+      ("Ann", "0 400 0 400 0 0 0 400 0 400 0 0 400 0"),
+      ("Bo", "0 0 200 0 0 300 0 200 0 0 0 500 0 0"),
+    ])
+    expected = """
+      Ann in pair.csv: 14 samples, 0 gaps
+      stroke  start s  duration s  peak N  impulse N·s  strokes/min
+           1    0.250       1.625   400.0        384.4            -
+           2    2.250       1.625   400.0        384.4         30.0
+           3    6.250       1.625   400.0        384.4         20.0
+           4    8.250       1.625   400.0        384.4         20.0
+           5   11.250       1.625   400.0        384.4         24.0
+
+      Bo in pair.csv: 14 samples, 0 gaps
+      stroke  start s  duration s  peak N  impulse N·s  strokes/min
+           1    1.500       1.250   200.0        168.8            -
+           2    4.333       1.500   300.0        279.2         21.2
+           3    6.500       1.250   200.0        168.8         24.0
+           4   10.200       1.700   500.0        487.5         20.5
+
+      Averages
+      rower  counted  left out  duration s  peak N  impulse N·s  strokes/min
+      Ann          5         0       1.625   400.0        384.4         21.8
+      Bo           4         0       1.425   300.0        276.0         20.7
+
+      Piece 1 in pair.csv: 0.250 to 11.250 s
+      rower  counted  left out  duration s  peak N  impulse N·s  strokes/min  % of top
+      Ann          5         0       1.625   400.0        384.4         21.8     100.0
+      Bo           4         0       1.425   300.0        276.0         20.7      71.8
+
+      """
+    expect run_command("{newtons} --rate 1 --base 2 --pieces --min-strokes 3 pair.csv")
+      == CommandResult { stdout: expected }
+  })
+}
+
+test "the help describes --base" with scenarios {
+  with_tool(() => { expect run_command("--help").stdout.contains("--base N  ") })
+}
+
 test "a name can't send escape codes to the terminal" with scenarios {
   with_tool(() => {
     write_readings("a.csv", "Ann\u{1b}[2J", "0 5 0")
@@ -546,6 +657,12 @@ test "a wrong command line is refused" with scenarios {
     ("{options} --min-strokes 5 a.csv", "--min-strokes needs --pieces"),
     ("{options} --pieces --min-strokes 0 a.csv", "--min-strokes: has to be from 1 to 1000"),
     ("{options} --pieces --min-strokes 1001 a.csv", "--min-strokes: has to be from 1 to 1000"),
+    ("{newtons} --rate 1 --base 0 a.csv", "--base: has to be from 1 to 10"),
+    ("{newtons} --rate 1 --base 11 a.csv", "--base: has to be from 1 to 10"),
+    ("{options} --base -1 a.csv", "--base"),
+    ("{options} --base 2.5 a.csv", "--base"),
+    ("{options} --base three a.csv", "--base"),
+    ("{options} a.csv --base", "--base"),
   )
 
   with_tool(() => {

@@ -9,6 +9,7 @@ import ./means { Mean }
 import ./pieces { BoatStroke, MinStrokes, Outing, outing_adds_up, rowed_by }
 import ./recordings { Recording, RowerId }
 import ./samples { Seconds }
+import ./stopwatch { Base, mean_cycle }
 import ./strokes { Settings, Stroke, find_strokes }
 
 // All that the report needs of one recording, so that its samples can be dropped.
@@ -44,9 +45,9 @@ pub fn Section.of(recording: Recording, file_name: Str, settings: Settings) -> S
 
 pub data PieceOptions { min_strokes: MinStrokes, is_same_clock: Bool }
 
-pub fn text(sections: [Section], piece_options: PieceOptions?) -> Text {
+pub fn text(sections: [Section], base: Base, piece_options: PieceOptions?) -> Text {
   rowers = rowers_in(sections)
-  var parts = sections.map(section => section.heading() + stroke_table(section.strokes))
+  var parts = sections.map(section => section.heading() + stroke_table(section.strokes, base))
   parts.push("Averages\n" + averages_table(rowers))
   options = piece_options else return parts.join("\n")
 
@@ -78,7 +79,7 @@ fn Section.heading(self) -> Text {
   heading
 }
 
-fn stroke_table(strokes: [Stroke]) -> Text {
+fn stroke_table(strokes: [Stroke], base: Base) -> Text {
   if strokes.is_empty() {
     return "No strokes: no reading is above the high threshold.\n"
   }
@@ -88,21 +89,23 @@ fn stroke_table(strokes: [Stroke]) -> Text {
   ]
   for at, stroke in strokes {
     var row: List<Text> = ["{at + 1}"]
-    row.append(stroke_cells(stroke))
+    row.append(stroke_cells(stroke, mean_cycle(strokes, at, base)))
     rows.push(row)
   }
 
   unicode.format_table(rows, [:right; 6])
 }
 
-fn stroke_cells(stroke: Stroke) -> List<Text> {
+fn stroke_cells(stroke: Stroke, cycle: Mean) -> List<Text> {
+  proved require cycle.fits_in_int()
+
   match stroke {
-    :counted(found, cycle) => [
+    :counted(found, _) => [
       seconds(found.start),
       seconds(found.duration()),
       figures.newtons(Mean.single(found.peak.units)),
       figures.newton_seconds(Mean.single(found.impulse)),
-      if cycle is some(time) { figures.per_minute(Mean.single(time.units)) } else { absent },
+      figures.per_minute(cycle),
     ]
     :left_out(seen_at, flaws) => {
       reasons = flaws.map(reason).join("; ")
