@@ -2,6 +2,7 @@
 import server/scenarios { CommandResult, run_command, write_file }
 import ./model
 import ./samples { Seconds }
+import ./stopwatch { Base }
 
 const options = "--low 2 --high 4 --rate 1"
 
@@ -678,7 +679,15 @@ fn piece_flags(min_strokes: FewStrokes, is_same_clock: Bool) -> Text {
   "--pieces --min-strokes {min_strokes}{if is_same_clock { " --same-clock" } else { "" }}"
 }
 
-fn expect_agreement(logs: [model.Log], min_strokes: FewStrokes, is_same_clock: Bool) {
+// Returns the report's lines, with the last column cut from each counted stroke's row.
+fn without_stroke_rates(report: Str) -> List<Text> {
+  report.lines().map(line => {
+    is_counted = line.starts_with(" ") and not line.contains("left out")
+    "{if is_counted { line.first_bytes(line.size - "strokes/min".size) } else { line }}"
+  })
+}
+
+fn expect_agreement(logs: [model.Log], base: Base, min_strokes: FewStrokes, is_same_clock: Bool) {
   var practice = model.Practice(), command: Text = model.options
   for at, log in logs {
     write_file("{at}.csv", practice.record("{at}.csv", log))
@@ -693,32 +702,49 @@ fn expect_agreement(logs: [model.Log], min_strokes: FewStrokes, is_same_clock: B
   }
 
   expect outcome.exit_code == 0 and outcome.stderr == ""
-  practice.expect_report(outcome.stdout)
+  practice.expect_report(outcome.stdout, 1)
 
   longer = run_command("{command} {piece_flags(min_strokes, is_same_clock)}")
   expect longer.exit_code == 0 and longer.stderr == ""
   tables = longer.stdout.strip_prefix("{outcome.stdout}\n") else panic("the plain report is first")
   practice.expect_pieces(tables, min_strokes, is_same_clock)
+
+  timed = run_command("{command} --base {base} {piece_flags(min_strokes, is_same_clock)}")
+  expect timed.exit_code == 0 and timed.stderr == ""
+  expect without_stroke_rates(timed.stdout) == without_stroke_rates(longer.stdout)
+  practice.expect_report(timed.stdout.trim_suffix("\n{tables}"), base)
 }
 
 type Logs = List<model.Log> where 1 <= it.size <= 3
 
-test "the report agrees with the model" (logs: Logs, min_strokes: FewStrokes, is_same_clock: Bool)
-    with scenarios {
-  with_tool(() => expect_agreement(logs, min_strokes, is_same_clock))
+test "the report agrees with the model" (
+  logs: Logs,
+  base: Base,
+  min_strokes: FewStrokes,
+  is_same_clock: Bool,
+) with scenarios {
+  with_tool(() => expect_agreement(logs, base, min_strokes, is_same_clock))
 }
 
-test "the report agrees with the model on long recordings" (seed: u64, is_same_clock: Bool)
-    with scenarios {
-  with_tool(() => expect_agreement(model.long_logs(seed), 5, is_same_clock))
+test "the report agrees with the model on long recordings" (
+  seed: u64,
+  base: Base,
+  is_same_clock: Bool,
+) with scenarios {
+  with_tool(() => expect_agreement(model.long_logs(seed), base, 5, is_same_clock))
 }
 
 test "the report agrees with the model on outings with rests" (
   seed: u64,
+  base: Base,
   min_strokes: FewStrokes,
   is_same_clock: Bool,
 ) with scenarios {
-  with_tool(() => expect_agreement(model.outing_logs(seed), min_strokes, is_same_clock))
+  with_tool(() => expect_agreement(model.outing_logs(seed), base, min_strokes, is_same_clock))
+}
+
+test "the report agrees with the model on steady rowing" (seed: u64, base: Base) with scenarios {
+  with_tool(() => expect_agreement([model.steady_log(seed)], base, 5, false))
 }
 
 // Returns each row after the averages with its table's heading, in lower case and sorted, since the

@@ -128,6 +128,21 @@ fn model_cycle(strokes: [ModelStroke], at: Int) -> F64? {
   stroke.start - previous.start
 }
 
+// The rate of the stroke at `at`, from the start of the one `base` rows above. It goes back fewer
+// rows if those would pass the first, or take in a gap, a rest or a stroke that's left out.
+fn model_rate(strokes: [ModelStroke], at: Int, base: Int) -> F64? {
+  for rows in reverse 1..min(base, at) + 1 {
+    timed = strokes[at - rows..at + 1]
+    if timed.all(stroke => stroke.counts())
+        and timed[0].gaps_before == timed[rows].gaps_before
+        and every row in 0..rows { not is_rest(timed[row], timed[row + 1]) } {
+      return 60.0 * F64(rows) / (timed[rows].start - timed[0].start)
+    }
+  }
+
+  none
+}
+
 // The lines between a recording's heading and its strokes.
 fn warnings(points: [Point]) -> List<Text> {
   var short = 0, others = 0
@@ -182,7 +197,7 @@ data ModelRecording {
 data ModelRower { name: Text, strokes: List<ModelStroke> = [], cycles: List<F64> = [] }
 
 // Checks a recording's part of the report, and adds its strokes and cycles to its rower's.
-fn expect_section(lines: [Str], recording: ModelRecording, edit rower: ModelRower) {
+fn expect_section(lines: [Str], recording: ModelRecording, base: Int, edit rower: ModelRower) {
   samples = recording.points.size.with_noun("sample", "samples")
   gaps = count_gaps(recording.points).with_noun("gap", "gaps")
   expect lines[0] == "{recording.title}: {samples}, {gaps}"
@@ -204,13 +219,9 @@ fn expect_section(lines: [Str], recording: ModelRecording, edit rower: ModelRowe
       continue
     }
 
-    var rate: F64? = none
-    if model_cycle(expected, at) is some(cycle) {
-      rower.cycles.push(cycle)
-      rate = 60.0 / cycle
-    }
+    if model_cycle(expected, at) is some(cycle) { rower.cycles.push(cycle) }
 
-    duration = stroke.end - stroke.start
+    (duration, rate) = (stroke.end - stroke.start, model_rate(expected, at, base))
     expect_cells(cells, [F64(at + 1), stroke.start, duration, stroke.peak, stroke.impulse, rate])
   }
 }
@@ -387,6 +398,22 @@ pub fn outing_logs(seed: u64) -> List<Log> {
   })
 }
 
+// The other logs seldom have ten cycles in a row. This one has long runs of them, with now and then
+// a gap, a rest or a lost sample.
+pub fn steady_log(seed: u64) -> Log {
+  var rng = random.new(seed), rows = List<(Spelling, Step, Reading)>()
+  for _ in 0..60 {
+    pull = List.filled(1 + rng.below(2), if rng.below(2) == 0 { Level.firm } else { Level.hard })
+    recovery = List.filled(if rng.below(20) == 0 { 10 } else { 1 + rng.below(3) }, Level.slack)
+    for level in pull + recovery {
+      step: Step = if rng.below(80) == 0 { :gap } else if rng.below(2) == 0 { :due } else { :late }
+      rows.push((:bow, step, if rng.below(80) == 0 { :blank } else { :force(level) }))
+    }
+  }
+
+  Log { layout: :time_first, rows }
+}
+
 fn Layout.line(self, time: Str, rower: Str, force: Str) -> Text {
   match self {
     :time_first => "{time},{rower},{force}\n"
@@ -426,7 +453,7 @@ pub fn Practice.record(edit self, file_name: Str, log: Log) -> Text {
   contents
 }
 
-pub fn Practice.expect_report(self, report: Str) {
+pub fn Practice.expect_report(self, report: Str, base: Int) {
   parts = report.split_text("\n\n").list()
   expect parts.size == @recordings.size + 1
 
@@ -434,7 +461,7 @@ pub fn Practice.expect_report(self, report: Str) {
   for at, recording in @recordings {
     name = recording.rower
     edit rower = rowers.get_or_insert(name.lower_ascii(), ModelRower { name })
-    expect_section(parts[at].lines(), recording, edit rower)
+    expect_section(parts[at].lines(), recording, base, edit rower)
   }
 
   averages = parts[@recordings.size].lines()[2..]

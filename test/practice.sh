@@ -38,3 +38,7 @@ tail -n 8 report | tr -s ' ' | grep -qxF 'seat3 2879 2 0.850 500.0 243.8 24.0'
 sed 's/$/ 100.0/' expected > expected_piece
 tail -n 8 report | tr -s ' ' | diff expected_piece -
 [ "$(grep '^Piece' report)" = 'Piece 1 in practice.csv: 0.500 to 7200.110 s' ]
+
+# Every cycle is 2.5 s, so the base changes nothing, unless it goes back to a stroke that's left out.
+"$PROGRAM" --high 100 --low 50 --rate 100 --pieces --base 10 practice.csv > timed
+cmp report timed
