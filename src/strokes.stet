@@ -59,7 +59,7 @@ spec fn has_right_cycle(
 }
 
 // Time passes from `from` to `to`, which are in microseconds, and none of it is in a gap.
-spec fn is_clear(samples: [Sample], rate: SamplingRate, from: Int, to: Int) -> Bool {
+pub spec fn is_clear(samples: [Sample], rate: SamplingRate, from: Int, to: Int) -> Bool {
   from < to and every at in 0..samples.size - 1 {
     if is_gap(samples[at], samples[at + 1], rate) {
       samples[at + 1].time.units <= from or to <= samples[at].time.units
@@ -67,7 +67,7 @@ spec fn is_clear(samples: [Sample], rate: SamplingRate, from: Int, to: Int) -> B
   }
 }
 
-spec fn avoids_gaps(samples: [Sample], rate: SamplingRate, stroke: Stroke) -> Bool {
+pub spec fn avoids_gaps(samples: [Sample], rate: SamplingRate, stroke: Stroke) -> Bool {
   :counted(found, cycle) = stroke else return true
   is_clear(samples, rate, found.start.units, found.end.units)
     and if cycle is some(time) {
