@@ -33,6 +33,19 @@ newtons. `--rate` is the sensors' samples per second. You can name several files
 
 It exits with 0 after a report, with 1 if a file can't be used, and with 2 for a wrong option.
 
+## A steadier rate
+A rate that's timed over one stroke jumps about. `--base N` times it over N strokes, as a stopwatch
+does. N is a whole number from 1 to 10, and is 1 if you don't give it.
+
+A stroke's `strokes/min` is then 60 × N over the seconds from the start of the stroke N rows above it
+to its own start. Strokes that start at 0.5, 3.5, 5.5, 9.5 and 11.5 s show `-`, 20.0, 24.0, 20.0 and
+22.5 with `--base 3`.
+
+- **The timing starts again** at the top of a table, and after a gap, a rest or a stroke that's left
+  out. The first stroke there shows `-`, the next is timed over one cycle, the next over two, and so
+  on up to N.
+- **Only the stroke tables change.** The averages and the pieces are the same with any base.
+
 ## Pieces
 An outing is rowed in pieces, with rests between them. `--pieces` prints the same report, and then
 each piece:
@@ -111,8 +124,8 @@ Each file is a CSV in UTF-8, with a header:
 - **Whole strokes.** A stroke counts if it was recorded with no gap, from a sample below `--low`
   before it to one after it.
 - **Strokes per minute.** A cycle runs from one stroke's start to the next one's, if both count and
-  there's no gap between them. A stroke's rate is 60 over the cycle that leads up to it, and a
-  rower's is 60 over the mean cycle.
+  there's no gap between them. A stroke's rate is 60 over the cycle that leads up to it, or the mean
+  of several with `--base`. A rower's is 60 over the mean of all their cycles.
 - **Rests.** A cycle of more than 10 seconds is a rest. The stroke after it shows `-` for its rate,
   and the rest is no part of the rower's. The strokes on both sides still count. Readings can't tell
   a rest from a slow stroke, so rowing at under 6 a minute shows no rate, and a shorter pause still
@@ -129,6 +142,9 @@ These are proved for any one rower's samples, and any thresholds and sampling ra
 - No impulse and no cycle covers any time in a gap.
 - No cycle of more than 10 seconds is part of a stroke rate, and every other is. So no rate is under
   6 a minute. Whether a stroke counts, and its duration, peak and impulse, don't depend on rests.
+- With any base, a stroke's rate is timed from the start of a stroke above it to its own, over as
+  many cycles in a row as there are, up to the base. That time never takes in a gap, a rest or a
+  stroke that's left out.
 - A recording is marked for the warning that `--rate` looks too low just when more than half of its
   steps are short. For three or more evenly spaced samples, that's just when a lost one would leave
   no gap.
@@ -172,6 +188,7 @@ The proofs take the libraries' own claims as given. They stop short of these, wh
 - The report's text: which name and figure go in which cell, the units and places, and the words and
   times that it gives for a reason. That includes printing each warning, and that it changes nothing
   else.
+- That `--base` reaches each stroke's row, and changes nothing else in the report.
 - How the steps for pieces are joined up: which time is a stroke's start, which strokes and means
   go into each table, the headings, and that several files' tables add up to the averages.
 - That the pieces don't depend on the order of the files, or on how rowers' rows are mixed.
@@ -180,4 +197,4 @@ The tests run the whole command on generated files, with several rowers and miss
 compare every figure, reason, warning and piece with a separate model. They take times, forces and
 rates at their limits through to the printed averages, and cut files off at every byte. They also run
 5,000 files at once, 50,000 pieces, and two hours of an eight at 100 Hz. That last takes about a
-second and 100 MB, with or without `--pieces`.
+second and 100 MB, with or without `--pieces` and `--base`.
