@@ -1,0 +1,53 @@
+# Reviews
+
+## 2027-01-06, of 38b489b
+**No bug found.**
+
+### What I tried
+- A model of my own in exact fractions, against the built program on 3,000 random runs. They had
+  several files and rowers, readings on the thresholds, steps at and just over the limit for a gap,
+  missing forces, rests, negative and epoch times, every base, `--pieces` and `--same-clock`. Every
+  line agreed.
+- Odd text: a BOM, CRLF, bare CRs, UTF-16, Latin-1, stray quotes, two files joined, a tail of NULs, a
+  cut last line, 30 ways to write a number or not, file names that aren't UTF-8, and wrong options.
+- A file reached by a link, one replaced while it's read, a folder, pipes, the report piped back in,
+  and a full disk.
+- Size: two hours of an eight at 100 Hz took 2 s and 99 MB, or 6 s with full floats and accented
+  names. A million strokes, 100,000 rowers, 200,000 pieces and 20,000 files each took 3 s or less.
+  The most memory was 1 GB, for a million strokes that were all left out.
+
+### For the owner to decide
+None of these breaks a rule, but each can mislead a coach, and none gets a warning. All were run
+with `--high 100 --low 50 --rate 1`, and forces are a second apart unless times are given.
+
+1. **Should a pull have a longest time?** Three pulls of 1.25 s, and one where the sensor sticks at
+   200 N for five minutes, all count. The mean duration is 76.000 s and the mean impulse is
+   15118.8 N·s, where each real stroke has 168.8.
+2. **Should a sensor that dies for good be reported?** Bo has `0, 400, 0` and then only `NaN`, while
+   Ann rows five strokes. He shows `0 gaps` and 0 left out. His one stroke is the piece's top, and
+   Ann is at 43.9%. Only his counts hint at it. NOTES.md says that such missing forces aren't a gap.
+3. **Should an unknown column be mentioned when there's no `rower` column?** With the header
+   `time,seat,force`, and Bo's rows after Ann's in time, they're one rower: peaks of 200 and 400 N
+   average 300.0. The warning about the `rower` column needs short steps, and there are none.
+4. **Is a seat number the same rower in every file?** Rower `1` in two boats' files gets one line of
+   averages, with peaks of 200 and 400 N as 300.0. The other way round, `Ann B` with a no-break space
+   and with a plain one are two rowers who look alike, as is `Ann` with a zero-width space after it.
+5. **Should a copy of a file be refused, as a link to it is?** A file of Ann's three strokes and its
+   copy give her 6 counted, so that outing weighs double in her averages.
+6. **Should a sculler's oars be added up for `--min-strokes`?** With `--pieces --same-clock`, three
+   taps with both oars, in two files, count as 6 strokes and make a piece. NOTES.md has this rule.
+7. **Should a known missing force spoil a stroke where the samples are locally too close?** Ten
+   seconds at 1 Hz, and then `9.5,0`, `10,200`, `10.5,NaN`, `11,200` and `11.5,0`, give a counted
+   stroke with `0 gaps`, though its peak was lost. Under half of the steps are short, so there's no
+   warning. This follows from two rules that you've settled.
+8. **Should a logger's code for an error be taken as a force?** `0, 200, 200, -9999, 200, 200, 0` is
+   two counted strokes.
+9. **Are README.md's limits on pauses and pieces acceptable?** Each is as it says:
+   - One cycle of 9 s among five of 2 s lowers the rower's rate from 30.0 to 18.9, and shows 13.8 in
+     three rows with `--base 3`.
+   - A paddle every 8 s joins two pieces at 30 into one at 16.5.
+   - A gap of 12 s in the middle of eight strokes leaves `No pieces`.
+   - With `--same-clock` and clocks an hour apart, each rower has a piece alone, at 100.0% of top.
+
+NOTES.md's open question on `--base` after a break still stands. The program does as it says there,
+which keeps SPEC.md's rule on gaps.
