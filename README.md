@@ -132,65 +132,68 @@ Each file is a CSV in UTF-8, with a header:
   lowers it.
 
 ## What's proved, and what's tested
-These are proved for any one rower's samples, and any thresholds and sampling rate:
+The proofs are about the figures before they're printed, and take the libraries' own claims as given.
+A gap here is a step that's too long for the `--rate` that you give. If that rate is too low, a lost
+sample may leave no gap.
+
+**Proved of the strokes,** for any one rower's samples, thresholds and sampling rate:
 - Noise around one threshold never splits a stroke: between the beginnings of any two, force has gone
   below the low threshold and then above the high one.
 - Every sample above the high threshold is in exactly one stroke.
-- Every whole stroke is measured. Every other has no measurement, and has all of its true reasons
-  and no others. The gaps among them are just the real ones, even if the stroke is also cut off.
-- Jitter that changes a step by less than half a period neither looks like a gap nor hides one.
+- Every whole stroke is measured. Every other is left out, with all of its true reasons and no others.
+- A stroke's start, end, peak, impulse and cycle are as described above, with the crossings rounded
+  down to a microsecond. A rest changes neither its measurements nor whether it counts.
 - No impulse and no cycle covers any time in a gap.
-- No cycle of more than 10 seconds is part of a stroke rate, and every other is. So no rate is under
-  6 a minute. Whether a stroke counts, and its duration, peak and impulse, don't depend on rests.
-- With any base, a stroke's rate is timed from the start of a stroke above it to its own, over as
-  many cycles in a row as there are, up to the base. That time never takes in a gap, a rest or a
-  stroke that's left out.
+- With the true `--rate`, jitter that changes a step by less than half a period neither looks like a
+  gap nor hides one.
 - A recording is marked for the warning that `--rate` looks too low just when more than half of its
   steps are short. For three or more evenly spaced samples, that's just when a lost one would leave
   no gap.
-- A stroke's start, end, peak, impulse and cycle are as described above, with the crossings rounded
-  down to a microsecond.
-- The totals and counts behind the averages are those of the strokes that count, and would be the
-  same without the others.
-- Each mean is exact, and rounding it, or the strokes per minute, gives the nearest figure.
 
-These are proved for any files:
-- Each row that the CSV library gives is blank, or is the header, or is filed under the rower in its
-  own `rower` cell, or is refused. So is any line that the library can't read, or that ends
-  inside a quote.
-- Every line that's given to the CSV library has a line ending.
+**Proved of the rates and averages:**
+- A stroke's rate is timed from start to start, over as many cycles in a row as lead up to it, up to
+  the base. That time never takes in a gap, a rest or a stroke that's left out.
+- A rower's rate takes in all of their cycles of 10 seconds or less, and none that's longer. No rate
+  is under 6 a minute.
+- The averages are over just the strokes that count, and would be the same without the others.
+- Each mean is exact. It and the strokes per minute are rounded to the nearest figure.
+
+**Proved of reading the files:**
+- No row is passed over in silence. Each is blank, or is the header, or is filed under its own rower,
+  or is refused.
+- A line that isn't valid CSV, or that ends inside a quote, is refused. A line with no ending is never
+  read as a row.
 - A row is refused unless it's later than all of that rower's earlier rows in the file, with or
   without a force.
 - Each rower in a file gets one recording, with all of their own samples and nobody else's.
-- When recordings are put together, each rower is listed once, with all of their own strokes and
-  nobody else's.
-- No input makes the program panic, as by an overflow. That doesn't cover running out of memory.
+- Over several files, each rower is listed once, with all of their own strokes and nobody else's.
+- No input crashes the program, as by an overflow, unless it runs out of memory.
 
-These are proved of the pieces, for any strokes and any `--min-strokes`:
+**Proved of the pieces,** for any strokes and any `--min-strokes`:
 - Every stroke is in exactly one piece, or is outside pieces.
-- A stretch has its strokes in order of start, with no step of over 10 seconds, and every start in
-  it is over 10 seconds after all those of earlier stretches. It's a piece just when some rower has
-  enough strokes in it.
+- A new stretch begins just where a start is over 10 seconds after the one before. It's a piece just
+  when some rower has enough strokes in it.
 - A rower's strokes in a piece, or outside pieces, are all of their own there and nobody else's.
-  Over one file's tables, or those of `--same-clock`, each rower's counts, totals and cycles add up
-  to those of the strokes that they had to begin with.
-- The crew that a file's pieces are found from has all of that file's recordings, each under its
-  own rower, and none from another file. Given one recording for each rower, nobody is in it twice.
-- The highest of some means is one of them, and none is above it. A percentage of it is the nearest
-  tenth to the exact one, and is missing just for a mean of nothing or a highest that isn't above 0.
+  Together they add up to that rower's counts, totals and cycles in the file, or in all the files
+  with `--same-clock`.
+- Without `--same-clock`, each rower brings all of their strokes in a file to that file's pieces, and
+  none from another file.
+- For `% of top`, the highest mean is picked, and the percentage is the nearest tenth to the exact
+  one. It's missing just when there's no mean, or the highest isn't above 0.
 
-The proofs take the libraries' own claims as given. They stop short of these, which are only tested:
+**Only tested:**
 - Turning a cell into a number or a missing sample, and which spellings are the same name or heading.
 - That a good file is accepted, and the message for a bad one.
-- The options, and src/main.stet's passing each whole line to the reader, leaving out a cut one, and
-  passing each recording to the report.
+- That every whole line of every file is read, and that each recording reaches the report under its
+  own file's name.
 - That a file given twice is refused, and that a line over the limit isn't read into memory.
-- The report's text: which name and figure go in which cell, the units and places, and the words and
-  times that it gives for a reason. That includes printing each warning, and that it changes nothing
-  else.
-- That `--base` reaches each stroke's row, and changes nothing else in the report.
-- How the steps for pieces are joined up: which time is a stroke's start, which strokes and means
-  go into each table, the headings, and that several files' tables add up to the averages.
+- That the options reach the calculations, and that `--base` changes only the stroke tables' rates.
+- The printed report: which name and figure go in which cell, the units and places, the headings, and
+  the words and times of a reason.
+- That each warning is printed, and changes nothing else. When to warn that most samples are followed
+  by a gap is only tested too.
+- Building the pieces' tables: which time is taken as a stroke's start, which strokes and means go
+  into each table, and that the printed tables add up to the averages.
 - That the pieces don't depend on the order of the files, or on how rowers' rows are mixed.
 
 The tests run the whole command on generated files, with several rowers and missing forces, and
