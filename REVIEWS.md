@@ -51,3 +51,53 @@ with `--high 100 --low 50 --rate 1`, and forces are a second apart unless times 
 
 NOTES.md's open question on `--base` after a break still stands. The program does as it says there,
 which keeps SPEC.md's rule on gaps.
+
+## 2027-01-06, of e12dde6 (a second review of the same code)
+**No bug found.** I looked where the review above didn't, and its questions still stand.
+
+### What I tried
+- A known answer: half-sine pulls sampled at 25 Hz to 10 kHz. Calculus gives 0.736 s and 302.9 N·s,
+  and so did the program from 100 Hz up. At 25 Hz it gave 302.3. Times in milliseconds or minutes
+  got a warning.
+- 100,000 forces within a few micronewtons of `--high`, with ties, long tails of digits and
+  exponents. Each fell on the right side. In 1,500 files with a bad line among blank ones, each
+  message named the right line. A row of 1 MiB is read, and one a byte longer is refused.
+- Quoted and disguised headings, names in other scripts, file names that look alike, `..` after a
+  link, and repeated options.
+- 200 runs on a file that a logger was still writing, and a file emptied, deleted or overwritten
+  while it's read. Signals while reading and printing, pipes stalled for 130 s, input a byte at a
+  time or from a terminal, closed standard streams, and 300 files with only 20 open files allowed.
+- Other shapes: 2,000 columns, a million gaps in one stroke, 5 million blank lines, and 300 files of
+  an eight whose starts all tie. Each took under 2 s.
+
+### For the owner to decide
+Each of these can mislead a coach, and none gets a warning. All were run with `--high 100 --low 50`.
+"The minute" is 30 half-sine pulls of 600 N and 0.8 s, one every 2 s, at 50 Hz, with the true
+`--rate`. Its mean impulse is 302.8 N·s. Other forces are a second apart, with `--rate 1`.
+
+10. **Should a pull or a cycle have a shortest time?** Add one sample of 120 N to each recovery in
+    the minute, as a knock of the oar might. It shows 60 counted strokes at 60.0 a minute, and the
+    mean impulse halves to 152.1 N·s.
+11. **Should pulls that just miss `--high` be mentioned?** `0, 200, 0, 95`, five times over, is rowed
+    at 30 a minute and shows 15.0. The weak strokes aren't listed, so the means flatter the rower.
+12. **Should an option that's given twice be refused?** `--high 100 a.csv --high 300 b.csv` looks
+    like a threshold for each file, but 300 is used for both, and a.csv's pull of 200 N vanishes. The
+    report doesn't say which thresholds it used. `--base 0 --base 2` is accepted too.
+13. **Should a zero that drifts be reported?** With 40 N added to every reading, the minute's impulse
+    is 335.4 N·s. With 60 N added from 20 s on, force never falls below `--low` again. The last 20
+    strokes then show as 1 left out, with nothing to say that it lasted 40 s.
+14. **Should the report say when times are too coarse for the rate?** The minute at 80 Hz, with times
+    written to two places, has lost no sample. It shows 1,200 gaps, and all 30 strokes are left out.
+    So are they at 50 Hz on a clock that ticks 64 times a second. Neither gets the hint about gaps.
+15. **Does "whatever their case" in NOTES.md cover Turkish and Greek?** `Ali` and `ALİ` are two
+    rowers, as are `Işık` and `IŞIK`, and `Νίκος` and `ΝΙΚΟΣ`. I don't call it a bug, since those are
+    Unicode's default rules, and pairing both `i` and `ı` with `I` would join different names.
+16. **Should a pull that's split between two files count twice for `--min-strokes`?** Ann's
+    `0, 200, 0, 200, 0, 200, 200, 0, 200, 0` is four strokes and no piece. If the logger starts a new
+    file after the sixth sample, `--pieces --same-clock` finds five, and a piece.
+17. **Should a file that's overwritten in place while it's read be refused?** Peaks of 200 N,
+    overwritten with peaks of 400 N, averaged 338.4. A file that's emptied is refused, though the
+    message says only "it's busy".
+
+Question 3 also covers the header `# rower,time,force`, which is how NumPy's `savetxt` writes one.
+The first column is ignored, and two rowers whose rows follow one another are merged.
