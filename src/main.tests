@@ -847,6 +847,11 @@ test "the report agrees with the model on steady rowing" (seed: u64, base: Base)
   with_tool(() => expect_agreement([model.steady_log(seed)], base, 5, false))
 }
 
+test "the report agrees with the model on knocks and stuck sensors" (seed: u64, base: Base)
+    with scenarios {
+  with_tool(() => expect_agreement([model.faulty_log(seed)], base, 5, false))
+}
+
 // Returns each row after the averages with its table's heading, in lower case and sorted, since the
 // order and spelling of rowers do depend on who comes first.
 fn piece_rows(flags: Str, files: [(Text, model.Log)]) -> List<Text> {

@@ -7,6 +7,7 @@ const low = 20.0
 const high = 40.0
 
 pub table Step | seconds: F64 {
+  sudden       | 0.125
   early        | 0.625
   short        | 0.75
   due          | 1.0
@@ -60,6 +61,17 @@ data ModelStroke {
 
 fn ModelStroke.counts(self) -> Bool { @reasons.is_empty() }
 
+// A crossing is rounded down to a microsecond. The nudge keeps a float's error from losing a whole
+// one.
+fn micros(crossing: F64) -> F64 { (crossing * 1e6 + 1e-4).floor() }
+
+fn ModelStroke.judge_duration(edit self) {
+  lasted = micros(@end) - micros(@start)
+  shown = ((lasted / 1e3).round() / 1e3).to_fixed(3)
+  if lasted > 5e6 { @reasons.push("too long, at {shown} s") }
+  if lasted < 1e5 { @reasons.push("too short, at {shown} s") }
+}
+
 fn meet(a: Point, b: Point, force: F64) -> Point {
   Point { time: a.time + (b.time - a.time) * (force - a.force) / (b.force - a.force), force }
 }
@@ -100,6 +112,10 @@ fn model_strokes(points: [Point]) -> List<ModelStroke> {
     if point.force < low { doubts = Doubts {} }
   }
 
+  for edit stroke in found {
+    if stroke.counts() { stroke.judge_duration() }
+  }
+
   found
 }
 
@@ -112,12 +128,8 @@ fn count_gaps(points: [Point]) -> Int {
   count
 }
 
-// A start is rounded down to a microsecond. The nudge keeps a float's error from losing a whole
-// one.
-fn ModelStroke.start_micros(self) -> F64 { (@start * 1e6 + 1e-4).floor() }
-
 fn is_rest(previous: ModelStroke, stroke: ModelStroke) -> Bool {
-  stroke.start_micros() - previous.start_micros() > 10e6
+  micros(stroke.start) - micros(previous.start) > 10e6
 }
 
 // The cycle that leads up to the stroke at `at`.
@@ -241,7 +253,7 @@ fn expect_averages(line: Str, rower: ModelRower) {
 }
 
 fn ModelStroke.listed_micros(self) -> F64 {
-  if @counts() { @start_micros() } else { @seen_at * 1e6 }
+  if @counts() { micros(@start) } else { @seen_at * 1e6 }
 }
 
 // The first and last starts of a stretch, in microseconds.
@@ -408,6 +420,26 @@ pub fn steady_log(seed: u64) -> Log {
     for level in pull + recovery {
       step: Step = if rng.below(80) == 0 { :gap } else if rng.below(2) == 0 { :due } else { :late }
       rows.push((:bow, step, if rng.below(80) == 0 { :blank } else { :force(level) }))
+    }
+  }
+
+  Log { layout: :time_first, rows }
+}
+
+// The other logs seldom have a whole pull of about 0.1 or 5 seconds. This one has both kinds among
+// its strokes, on either side of those limits.
+pub fn faulty_log(seed: u64) -> Log {
+  var rng = random.new(seed), rows = List<(Spelling, Step, Reading)>()
+  for _ in 0..60 {
+    (step, size) = match rng.below(5) {
+      0 => (Step.sudden, 1)
+      1 => (Step.due, 4 + rng.below(4))
+      else => (Step.due, 1)
+    }
+
+    for at in 0..size + 2 {
+      levels = if 0 < at <= size { [Level.firm, Level.hard] } else { [Level.backward, Level.slack] }
+      rows.push((:bow, step, :force(levels[rng.below(2)])))
     }
   }
 

@@ -93,6 +93,11 @@ pub fn find_strokes(curve: Curve, settings: Settings) -> List<Stroke> {
     has_right_cycle(curve.samples, settings.rate, all_pulls, result, at)
   }
 
+  // Whatever counts has lasted from 0.1 to 5 seconds.
+  claim every stroke in result {
+    if stroke is :counted(found, _) { 100_000 <= found.end.units - found.start.units <= 5_000_000 }
+  }
+
   // No impulse and no stroke rate covers any time in a gap.
   claim every stroke in result { avoids_gaps(curve.samples, settings.rate, stroke) }
 
@@ -131,4 +136,23 @@ pub proof fn no_gap_in_a_pull_goes_unnamed(curve: Curve, settings: Settings, num
   require is_gap(samples[at], samples[at + 1], settings.rate)
 
   claim names_gap_after(samples, at, find_strokes(curve, settings)[number])
+}
+
+// This goes by the samples' own times, and so doesn't depend on how a duration is worked out.
+pub proof fn rowing_is_told_from_faults(curve: Curve, settings: Settings, number: Int) {
+  spec samples = curve.samples
+  spec pulls = find_pulls(samples, settings.thresholds)
+
+  require 0 <= number < pulls.size and is_whole(samples, pulls[number], settings.rate)
+
+  spec pull = pulls[number]
+  spec counts = find_strokes(curve, settings)[number] is :counted(_, _)
+  spec seen_up = samples[pull.fall - 1].time.units - samples[pull.rise].time.units
+  spec at_most_up = samples[pull.fall].time.units - samples[pull.rise - 1].time.units
+
+  // Neither a stuck sensor nor a knock is averaged.
+  claim if seen_up > 5_000_000 or at_most_up < 100_000 { not counts }
+
+  // Nor is a real stroke taken for one.
+  claim if seen_up >= 100_000 and at_most_up <= 5_000_000 { counts }
 }
