@@ -10,8 +10,8 @@
 ## Rules that must always hold
 1. Noise around one threshold never splits a stroke in two.
 2. Every pull in the recording is listed, once.
-3. A stroke that's cut off by either end of the recording, or has a gap, is listed with its true
-   reasons. Every other stroke is measured.
+3. A stroke counts just when it's whole and lasts from 0.1 to 5 seconds. Every other is listed with
+   its true reasons. One that's cut off or has a gap isn't also called too short or too long.
 4. A stroke that's left out never moves an average, or the strokes per minute. All that it can do is
    help to settle where a piece lies (rule 13).
 5. No impulse and no stroke rate is ever worked out across a gap.

@@ -2,7 +2,8 @@
 
 A terminal command that splits recorded oar force into rowing strokes. It gives each stroke's
 duration, peak force and impulse, and each rower's averages and strokes per minute. A stroke that's
-cut off or has a gap in its samples is listed with its reason, and kept out of every average.
+cut off, has a gap in its samples, or is too short or too long is listed with its reason, and kept
+out of every average.
 
     stet build -o tmp/strokes
     tmp/strokes --high 100 --low 50 --rate 10 examples/pair.csv
@@ -121,8 +122,11 @@ Each file is a CSV in UTF-8, with a header:
 - **A rate that's too low.** A step of 0.75 periods or less is short, since a lost sample then leaves
   no gap. If more than half of a recording's steps are short, a line under its heading says to check
   `--rate` and the `rower` column. The stated rate still decides what a gap is.
-- **Whole strokes.** A stroke counts if it was recorded with no gap, from a sample below `--low`
+- **Whole strokes.** A stroke is whole if it was recorded with no gap, from a sample below `--low`
   before it to one after it.
+- **Knocks and stuck sensors.** A whole stroke counts if it lasts from 0.1 to 5 seconds, and is
+  otherwise left out as too short or too long. That's judged to the microsecond, and not by the three
+  places shown, so you may see `too long, at 5.000 s`.
 - **Strokes per minute.** A cycle runs from one stroke's start to the next one's, if both count and
   there's no gap between them. A stroke's rate is 60 over the cycle that leads up to it, or the mean
   of several with `--base`. A rower's is 60 over the mean of all their cycles.
@@ -140,7 +144,8 @@ sample may leave no gap.
 - Noise around one threshold never splits a stroke: between the beginnings of any two, force has gone
   below the low threshold and then above the high one.
 - Every sample above the high threshold is in exactly one stroke.
-- Every whole stroke is measured. Every other is left out, with all of its true reasons and no others.
+- A stroke counts just when it's whole and lasts from 0.1 to 5 seconds. Every other is left out, with
+  all of its true reasons and no others. Only a whole one is called too short or too long.
 - A stroke's start, end, peak, impulse and cycle are as described above, with the crossings rounded
   down to a microsecond. A rest changes neither its measurements nor whether it counts.
 - No impulse and no cycle covers any time in a gap.

@@ -3,9 +3,9 @@
 // missing there, the pull may have begun unseen and then dipped.
 import ./gaps { Gap, SamplingRate, find_gaps, gaps_between, is_unbroken }
 import ./pulls { Pull }
-import ./samples { Sample }
+import ./samples { Sample, Seconds }
 
-pub type Flaw = cut_by_start | gaps(Gaps) | cut_by_end
+pub type Flaw = cut_by_start | gaps(Gaps) | cut_by_end | too_short(Seconds) | too_long(Seconds)
 pub type Gaps = List<Gap> where it.size > 0
 
 pub spec fn is_whole(samples: [Sample], pull: Pull, rate: SamplingRate) -> Bool {
@@ -14,7 +14,7 @@ pub spec fn is_whole(samples: [Sample], pull: Pull, rate: SamplingRate) -> Bool 
     and is_unbroken(samples, pull.lead_in - 1, pull.fall, rate)
 }
 
-// The flaws are all that's wrong with the pull, once each, and nothing else.
+// The flaws are all that keeps the pull from being whole, once each, and nothing else.
 pub spec fn are_flaws_of(samples: [Sample], pull: Pull, rate: SamplingRate, flaws: [Flaw]) -> Bool {
   first = if pull.lead_in == 0 { 0 } else { pull.lead_in - 1 }
   last = if pull.fall == samples.size { pull.fall - 1 } else { pull.fall }
@@ -23,7 +23,11 @@ pub spec fn are_flaws_of(samples: [Sample], pull: Pull, rate: SamplingRate, flaw
     and flaws.count_of(:cut_by_end) == (if pull.fall == samples.size { 1 } else { 0 })
     and flaws.count(flaw => flaw is :gaps(_)) == (if real_gaps.size > 0 { 1 } else { 0 })
     and every flaw in flaws {
-      if flaw is :gaps(named) { named == real_gaps }
+      match flaw {
+        :cut_by_start | :cut_by_end => true
+        :gaps(named) => named == real_gaps
+        :too_short(_) | :too_long(_) => false
+      }
     }
 }
 
@@ -40,4 +44,15 @@ pub fn find_flaws(samples: [Sample], pull: Pull, rate: SamplingRate) -> List<Fla
   if not gaps.is_empty() { flaws.push(:gaps(gaps)) }
   if pull.fall == samples.size { flaws.push(:cut_by_end) }
   flaws
+}
+
+// A shorter pull is a knock of the oar, and a longer one is a sensor that's stuck.
+const shortest_stroke: Seconds = 0.1
+const longest_stroke: Seconds = 5
+
+// This is only for a whole pull, since no other has a known duration.
+pub fn duration_flaw(duration: Seconds) -> Flaw? {
+  if duration < shortest_stroke { return :too_short(duration) }
+  if duration > longest_stroke { return :too_long(duration) }
+  none
 }

@@ -911,9 +911,15 @@ test "the largest forces, at the earliest time and the slowest rate" with scenar
     settings = "--low 0 --high 999999999.999999 --rate 0.000001"
     forces = [-most, most, most, -most, most, -most]
     expect figures_for(settings, -1_000_000_000_000, 1_500_000, forces) == [
-      "1 -999998500000.000 2250000.000 1000000000.0 1875000000001000.0 -",
-      "2 -999994000000.000 750000.000 1000000000.0 375000000001000.0 -",
-      "a.csv 2 0 1500000.000 1000000000.0 1125000000001000.0 -",
+      "1 -999998500000.000 - - - - left out: too long, at 2250000.000 s",
+      "2 -999994000000.000 - - - - left out: too long, at 750000.000 s",
+      "a.csv 0 2 - - - -",
+    ]
+
+    expect figures_for(settings, -1_000_000_000_000, 3, forces) == [
+      "1 -999999999997.000 4.500 1000000000.0 3750001000.0 -",
+      "2 -999999999988.000 1.500 1000000000.0 750001000.0 6.7",
+      "a.csv 2 0 3.000 1000000000.0 2250001000.0 6.7",
     ]
   })
 }
@@ -923,9 +929,15 @@ test "the most negative forces, at the latest time" with scenarios {
     settings = "--low=-999999999.999999 --high=-999999999.5 --rate 0.000001"
     forces = [-most, 1 - most, 1 - most, -most, 1 - most, -most]
     expect figures_for(settings, 999_992_500_000, 1_500_000, forces) == [
-      "1 999993250000.000 3749998.500 -999999999.0 -3749998497187500.0 -",
-      "2 999997750000.000 2249998.500 -999999999.0 -2249998498687500.0 -",
-      "a.csv 2 0 2999998.500 -999999999.0 -2999998497937500.0 -",
+      "1 999994000000.000 - - - - left out: too long, at 3749998.500 s",
+      "2 999998500000.000 - - - - left out: too long, at 2249998.500 s",
+      "a.csv 0 2 - - - -",
+    ]
+
+    expect figures_for(settings, 999_999_999_990, 2, forces) == [
+      "1 999999999991.000 5.000 -999999999.0 -4999997996.3 -",
+      "2 999999999997.000 3.000 -999999999.0 -2999997998.3 10.0",
+      "a.csv 2 0 4.000 -999999999.0 -3999997997.3 10.0",
     ]
   })
 }
@@ -935,9 +947,15 @@ test "the widest thresholds, with samples a microsecond apart" with scenarios {
     settings = "--low=-999999999.999999 --high 999999999.999999 --rate 1500000"
     forces = [-most, most, most, -most, most, -most]
     expect figures_for(settings, 999_999_999_999.999995, 0.000001, forces) == [
-      "1 1000000000000.000 0.000 1000000000.0 2000.0 -",
-      "2 1000000000000.000 0.000 1000000000.0 1000.0 20000000.0",
-      "a.csv 2 0 0.000 1000000000.0 1500.0 20000000.0",
+      "1 1000000000000.000 - - - - left out: too short, at 0.000 s",
+      "2 1000000000000.000 - - - - left out: too short, at 0.000 s",
+      "a.csv 0 2 - - - -",
+    ]
+
+    expect figures_for(settings.replace("1500000", "10"), 999_999_999_999.5, 0.1, forces) == [
+      "1 999999999999.600 0.200 1000000000.0 100001000.0 -",
+      "2 999999999999.900 0.100 1000000000.0 1000.0 200.0",
+      "a.csv 2 0 0.150 1000000000.0 50001000.0 200.0",
     ]
   })
 }

@@ -121,6 +121,8 @@ fn reason(flaw: Flaw) -> Text {
     :gaps([gap]) => "gap from {seconds(gap.from)} to {seconds(gap.to)} s"
     :gaps(gaps) =>
       "{gaps.size} gaps between {seconds(gaps[0].from)} and {seconds(gaps[gaps.size - 1].to)} s"
+    :too_short(duration) => "too short, at {seconds(duration)} s"
+    :too_long(duration) => "too long, at {seconds(duration)} s"
   }
 }
 

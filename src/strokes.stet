@@ -1,5 +1,5 @@
 // Splits a curve into strokes, and either measures each one or says why it's left out.
-import ./flaws { Flaw, are_flaws_of, find_flaws, is_whole }
+import ./flaws { Flaw, are_flaws_of, duration_flaw, find_flaws, is_whole }
 import ./gaps { Gap, SamplingRate, find_gaps, is_gap, is_unbroken }
 import ./measure { Measurement, is_measurement_of }
 import ./pulls { Pull, Thresholds, find_pulls }
@@ -27,15 +27,31 @@ pub fn Stroke.start(self) -> Timestamp {
   }
 }
 
-// The stroke is the pull's measurement if the pull is whole, and has its true reasons if it isn't.
+// The stroke is the pull's measurement if the pull is whole and lasts from 0.1 to 5 seconds. If
+// not, it has its true reasons.
 spec fn is_stroke_of(samples: [Sample], settings: Settings, pull: Pull, stroke: Stroke) -> Bool {
   match stroke {
     :counted(found, _) => is_whole(samples, pull, settings.rate)
       and is_measurement_of(samples, settings.thresholds, pull, found)
-    :left_out(seen_at, flaws) => not is_whole(samples, pull, settings.rate)
-      and flaws.size > 0
-      and are_flaws_of(samples, pull, settings.rate, flaws)
-      and samples.get(pull.rise)?.time == seen_at
+      and 100_000 <= found.end.units - found.start.units <= 5_000_000
+    :left_out(seen_at, flaws) => samples.get(pull.rise)?.time == seen_at
+      and if is_whole(samples, pull, settings.rate) {
+        any found: Measurement {
+          is_measurement_of(samples, settings.thresholds, pull, found)
+            and is_wrong_duration(found.end.units - found.start.units, flaws)
+        }
+      } else {
+        flaws.size > 0 and are_flaws_of(samples, pull, settings.rate, flaws)
+      }
+  }
+}
+
+// This many microseconds are too few or too many for a stroke, and the flaws say just that.
+spec fn is_wrong_duration(micros: Int, flaws: [Flaw]) -> Bool {
+  match flaws {
+    [:too_short(duration)] => duration.units == micros and micros < 100_000
+    [:too_long(duration)] => duration.units == micros and micros > 5_000_000
+    else => false
   }
 }
 
@@ -93,11 +109,6 @@ pub fn find_strokes(curve: Curve, settings: Settings) -> List<Stroke> {
     has_right_cycle(curve.samples, settings.rate, all_pulls, result, at)
   }
 
-  // Whatever counts has lasted from 0.1 to 5 seconds.
-  claim every stroke in result {
-    if stroke is :counted(found, _) { 100_000 <= found.end.units - found.start.units <= 5_000_000 }
-  }
-
   // No impulse and no stroke rate covers any time in a gap.
   claim every stroke in result { avoids_gaps(curve.samples, settings.rate, stroke) }
 
@@ -114,6 +125,11 @@ pub fn find_strokes(curve: Curve, settings: Settings) -> List<Stroke> {
     }
 
     found = measure.measure(samples, settings.thresholds, pull)
+    if duration_flaw(found.duration()) is some(flaw) {
+      strokes.push(:left_out(samples[pull.rise].time, [flaw]))
+      continue
+    }
+
     var cycle: Cycle? = none
     if strokes.last() is some(:counted(previous, _))
         and find_gaps(samples, pulls[at - 1].fall, pull.lead_in, rate).is_empty() {

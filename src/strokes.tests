@@ -39,8 +39,25 @@ test "a cycle of over 10 seconds is a rest, even by a microsecond" {
   expect cycles("0 8 {idle} 7.99998 0 8 0") == "- - 1.999999"
 }
 
-test "a long pull makes a rest too, and both strokes count" {
-  expect cycles("0 {"8 ".repeat(10)} 0 8 0") == "- -"
+test "a long pull helps to make a rest, and both strokes count" {
+  expect cycles("0 {"8 ".repeat(4)} {"0 ".repeat(7)} 8 0") == "- -"
+}
+
+test "a pull of over 5 seconds is left out, even by a microsecond" {
+  expect cycles("0 {"8 ".repeat(10)} 0 8 0") == "x -"
+  expect cycles("0 8 8 8 8 8 -4") == "-"
+  expect strokes_of("0 8 8 8 8 8 -3.99997") == [:left_out(1, [:too_long(5.000001)])]
+}
+
+test "so is one of under 0.1 seconds" {
+  expect cycles("-15 5 -55") == "-"
+  expect strokes_of("-15 5 -55.001") == [:left_out(1, [:too_short(0.099999)])]
+}
+
+test "a pull that isn't whole isn't judged by its duration" {
+  expect strokes_of("3 {"8 ".repeat(10)} 0 {"8 ".repeat(10)}")
+    == [:left_out(1, [:cut_by_start]), :left_out(12, [:cut_by_end])]
+  expect strokes_of("-999 _ 5 -999") == [:left_out(2, [:gaps([Gap { from: 0, to: 2 }])])]
 }
 
 test "a curve may have no strokes" {
