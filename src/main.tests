@@ -715,6 +715,52 @@ test "a pull of exactly 0.1 seconds counts, and a shorter one doesn't" with scen
   })
 }
 
+test "a sensor that starts late or dies gets a warning, by its own rower's rows" with scenarios {
+  with_tool(() => {
+    write_lines(
+      "crew.csv",
+      "time,rower,force 0,Ann,0 0,Bo,0 0,Cy, 1,Ann,200 1,Bo,400 1,Cy, 2,Ann,0 2,Bo,0 2,Cy,0 "
+        + "3,Ann,200 3,Bo,NaN 3,Cy,200 4,Ann,0 4,Bo,NaN 4,Cy,0 5,Ann,200 5,Bo,NaN 5,Cy, "
+        + "6,Ann,0 6,Bo,NaN 6,Cy, 0.5,Di,NaN 2,Di,0 3,Di,200 4,Di,0 5.5,Di,NaN 0,Ed,NaN 6,Ed,NaN",
+    )
+    expected = """
+      Ann in crew.csv: 7 samples, 0 gaps
+      stroke  start s  duration s  peak N  impulse N·s  strokes/min
+           1    0.500       1.250   200.0        168.8            -
+           2    2.500       1.250   200.0        168.8         30.0
+           3    4.500       1.250   200.0        168.8         30.0
+
+      Bo in crew.csv: 3 samples, 0 gaps
+      No force after 2.000 s. Check the sensor.
+      stroke  start s  duration s  peak N  impulse N·s  strokes/min
+           1    0.250       1.625   400.0        384.4            -
+
+      Cy in crew.csv: 3 samples, 0 gaps
+      No force before 2.000 s. Check the sensor.
+      No force after 4.000 s. Check the sensor.
+      stroke  start s  duration s  peak N  impulse N·s  strokes/min
+           1    2.500       1.250   200.0        168.8            -
+
+      Di in crew.csv: 3 samples, 0 gaps
+      stroke  start s  duration s  peak N  impulse N·s  strokes/min
+           1    2.500       1.250   200.0        168.8            -
+
+      Ed in crew.csv: 0 samples, 0 gaps
+      No strokes: no reading is above the high threshold.
+
+      Averages
+      rower  counted  left out  duration s  peak N  impulse N·s  strokes/min
+      Ann          3         0       1.250   200.0        168.8         30.0
+      Bo           1         0       1.625   400.0        384.4            -
+      Cy           1         0       1.250   200.0        168.8            -
+      Di           1         0       1.250   200.0        168.8            -
+      Ed           0         0           -       -            -            -
+
+      """
+    expect run_command("{newtons} --rate 1 crew.csv") == CommandResult { stdout: expected }
+  })
+}
+
 test "a name can't send escape codes to the terminal" with scenarios {
   with_tool(() => {
     write_readings("a.csv", "Ann\u{1b}[2J", "0 5 0")
