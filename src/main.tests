@@ -898,6 +898,10 @@ test "the report agrees with the model on knocks and stuck sensors" (seed: u64, 
   with_tool(() => expect_agreement([model.faulty_log(seed)], base, 5, false))
 }
 
+test "the report agrees with the model on sensors that come and go" (seed: u64) with scenarios {
+  with_tool(() => expect_agreement(model.patchy_logs(seed), 2, 1, false))
+}
+
 // Returns each row after the averages with its table's heading, in lower case and sorted, since the
 // order and spelling of rowers do depend on who comes first.
 fn piece_rows(flags: Str, files: [(Text, model.Log)]) -> List<Text> {

@@ -156,7 +156,8 @@ fn model_rate(strokes: [ModelStroke], at: Int, base: Int) -> F64? {
 }
 
 // The lines between a recording's heading and its strokes.
-fn warnings(points: [Point]) -> List<Text> {
+fn warnings(recording: ModelRecording) -> List<Text> {
+  points = recording.points
   var short = 0, others = 0
   for at in 1..points.size {
     if points[at].time - points[at - 1].time <= 0.75 { short += 1 } else { others += 1 }
@@ -172,6 +173,14 @@ fn warnings(points: [Point]) -> List<Text> {
       "Most samples come too soon for --rate, so gaps may be missed. "
         + "Check --rate, and the rower column."
     )
+  }
+
+  if points.first() is some(first) and recording.missed.any(time => first.time - time > 1.5) {
+    lines.push("No force before {first.time.to_fixed(3)} s. Check the sensor.")
+  }
+
+  if points.last() is some(last) and recording.missed.any(time => time - last.time > 1.5) {
+    lines.push("No force after {last.time.to_fixed(3)} s. Check the sensor.")
   }
 
   lines
@@ -196,12 +205,13 @@ fn expect_cells(cells: [Str], expected: [F64?]) {
   }
 }
 
-// One rower's readings in one file.
+// One rower's readings in one file. `missed` has the times of their rows with no force.
 data ModelRecording {
   file_name: Text,
   rower: Text,
   title: Text,
   points: List<Point> = [],
+  missed: List<F64> = [],
   time: F64 = -3.0,
 }
 
@@ -219,7 +229,7 @@ fn expect_section(lines: [Str], recording: ModelRecording, base: Int, edit rower
   expect rows.size == expected.size
 
   // One line comes before the rows, with the columns' names or to say that there are no strokes.
-  expect lines[1..lines.size - rows.size - 1].join("\n") == warnings(recording.points).join("\n")
+  expect lines[1..lines.size - rows.size - 1].join("\n") == warnings(recording).join("\n")
   rower.strokes.extend(expected)
 
   for at, stroke in expected {
@@ -446,6 +456,21 @@ pub fn faulty_log(seed: u64) -> Log {
   Log { layout: :time_first, rows }
 }
 
+// The other logs seldom begin or end with several missing forces. These are short, and lack half.
+pub fn patchy_logs(seed: u64) -> List<Log> {
+  var rng = random.new(seed), logs = long_logs(seed)
+  for edit log in logs {
+    log.rows.truncate(1 + rng.below(30))
+    for edit row in log.rows {
+      if rng.below(2) == 0 {
+        row.2 = if rng.below(2) == 0 { :blank } else { :nan }
+      }
+    }
+  }
+
+  logs
+}
+
 fn Layout.line(self, time: Str, rower: Str, force: Str) -> Text {
   match self {
     :time_first => "{time},{rower},{force}\n"
@@ -470,6 +495,8 @@ pub fn Practice.record(edit self, file_name: Str, log: Log) -> Text {
     own.time += step.seconds
     if reading is :force(level) {
       own.points.push(Point { time: own.time, force: level.newtons })
+    } else {
+      own.missed.push(own.time)
     }
 
     force = match reading {
