@@ -34,6 +34,9 @@
     that there are since the top of its table, a gap, a rest or a stroke that's left out. So a stroke
     shows `-` with every base or with none.
 16. `--base` changes only the `strokes/min` column of the stroke tables. Without it, the base is 1.
+17. `No force after` appears just when a rower's last row in a file is over 1.5 sampling periods
+    after their last force there, and `No force before` when their first row is that far before
+    their first force. A recording with no force gets neither. They change no figure or exit code.
 
 ## Other rules
 - A reading that equals a threshold hasn't crossed it. `--low` has to be below `--high`.
@@ -47,8 +50,8 @@
 - If any file is refused, there's no report for the others.
 - Each file is its own recording, so no stroke or cycle runs from one into the next.
 - A `NaN` may be written in any way that C prints one, such as `-nan` or `nan(ind)`.
-- A rower's recording runs from their first force to their last. Missing ones before or after that
-  aren't a gap, and a stroke that reaches them is listed as cut off.
+- Missing forces before a rower's first force or after their last aren't a gap, and a stroke that
+  reaches them is listed as cut off. Their warnings (rule 17) follow any others, with `before` first.
 - A blank or `NaN` force spoils a stroke only if the step that it leaves is a gap.
 - A stroke is left out if the recording starts, or resumes after a gap, between the thresholds and
   force then goes straight up. If force goes down instead, no stroke is listed.

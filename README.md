@@ -122,6 +122,10 @@ Each file is a CSV in UTF-8, with a header:
 - **A rate that's too low.** A step of 0.75 periods or less is short, since a lost sample then leaves
   no gap. If more than half of a recording's steps are short, a line under its heading says to check
   `--rate` and the `rower` column. The stated rate still decides what a gap is.
+- **A sensor that dies, or starts late.** If a rower's last row in a file is more than 1.5 periods
+  after their last force, a line under their heading gives that force's time, as in `No force after
+  2.000 s. Check the sensor.` A first row that far before their first force gets `No force before`.
+  The figures don't change, and a recording with no force at all gets neither line.
 - **Whole strokes.** A stroke is whole if it was recorded with no gap, from a sample below `--low`
   before it to one after it.
 - **Knocks and stuck sensors.** A whole stroke counts if it lasts from 0.1 to 5 seconds, and is

@@ -1,5 +1,5 @@
 // Decides where samples are missing, given the sampling rate that the coach stated.
-import ./samples { Sample, Timestamp }
+import ./samples { Curve, Sample, Timestamp }
 
 pub type Hertz = Decimal(6)
 pub type SamplingRate = Hertz where it > 0, "has to be above 0"
@@ -11,11 +11,15 @@ pub data Gap { from: Timestamp, to: Timestamp }
 // step that's on time and one with a sample missing. It's in microseconds times microhertz.
 const longest_step = 1_500_000_000_000
 
+fn is_overdue(from: Timestamp, to: Timestamp, rate: SamplingRate) -> Bool {
+  i128((to - from).units) * rate.units > longest_step
+}
+
 pub fn is_gap(before: Sample, after: Sample, rate: SamplingRate) -> Bool {
   claim result
     == (2 * (after.time.units - before.time.units) * rate.units > 3 * 1_000_000 * 1_000_000)
 
-  i128((after.time - before.time).units) * rate.units > longest_step
+  is_overdue(before.time, after.time, rate)
 }
 
 // Say that two samples were due `periods` apart, and jitter changed that by less than half a
@@ -75,6 +79,18 @@ pub proof fn listed_gaps_are_the_real_ones(
       and gap.to == samples[at + 1].time
       and is_gap(samples[at], samples[at + 1], rate)
   }
+}
+
+// Returns the time of the first force, if the sensor had gone without one for as long as a gap.
+pub fn no_force_before(curve: Curve, rate: SamplingRate) -> Timestamp? {
+  first = try curve.samples.first()
+  if is_overdue(try curve.earliest, first.time, rate) { first.time } else { none }
+}
+
+// Returns the time of the last force, if the sensor then went without one for as long as a gap.
+pub fn no_force_after(curve: Curve, rate: SamplingRate) -> Timestamp? {
+  last = try curve.samples.last()
+  if is_overdue(last.time, try curve.latest, rate) { last.time } else { none }
 }
 
 // A step is short if two of them together aren't a gap, so that a lost sample would go unseen. That

@@ -38,3 +38,11 @@ test "a rate looks too low only if more than half of the steps are short, gaps i
   expect not rate_looks_too_low(samples_at([7]), 1)
   expect not rate_looks_too_low([], 1)
 }
+
+test "a sensor may lack a force for 1.5 periods at either end, and not a microsecond more" {
+  (edge, warned_at): (Timestamp, Timestamp?) =
+    each((0.12, none), (0.120001, 0), (1_000_000_000_000, 0))
+  var curve = Curve()
+  expect curve.add(-edge, none) and curve.add(0, 5) and curve.add(edge, none)
+  expect no_force_before(curve, 12.5) == warned_at and no_force_after(curve, 12.5) == warned_at
+}

@@ -4,11 +4,13 @@ import unicode
 import ./averages { Averages }
 import ./figures { absent }
 import ./flaws { Flaw }
-import ./gaps { find_gaps, gaps_between, is_mostly_short, rate_looks_too_low }
+import ./gaps {
+  find_gaps, gaps_between, is_mostly_short, no_force_after, no_force_before, rate_looks_too_low,
+}
 import ./means { Mean }
 import ./pieces { BoatStroke, MinStrokes, Outing, outing_adds_up, rowed_by }
 import ./recordings { Recording, RowerId }
-import ./samples { Seconds }
+import ./samples { Seconds, Timestamp }
 import ./stopwatch { Base, mean_cycle }
 import ./strokes { Settings, Stroke, find_strokes }
 
@@ -20,6 +22,8 @@ pub type Section {
   sample_count: Size,
   gap_count: Size,
   is_rate_too_low: Bool,
+  no_force_before: Timestamp?,
+  no_force_after: Timestamp?,
   strokes: List<Stroke>,
 }
 
@@ -39,6 +43,8 @@ pub fn Section.of(recording: Recording, file_name: Str, settings: Settings) -> S
     sample_count: samples.size,
     gap_count: find_gaps(samples, 0, samples.size - 1, settings.rate).size,
     is_rate_too_low: rate_looks_too_low(samples, settings.rate),
+    no_force_before: no_force_before(recording.curve, settings.rate),
+    no_force_after: no_force_after(recording.curve, settings.rate),
     strokes: find_strokes(recording.curve, settings),
   }
 }
@@ -74,6 +80,14 @@ fn Section.heading(self) -> Text {
   if @is_rate_too_low {
     heading += "Most samples come too soon for --rate, so gaps may be missed. "
     heading += "Check --rate, and the rower column.\n"
+  }
+
+  if @no_force_before is some(time) {
+    heading += "No force before {seconds(time)} s. Check the sensor.\n"
+  }
+
+  if @no_force_after is some(time) {
+    heading += "No force after {seconds(time)} s. Check the sensor.\n"
   }
 
   heading

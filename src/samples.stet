@@ -10,8 +10,13 @@ pub type Force = Newtons where -1_000_000_000 <= it <= 1_000_000_000
 
 pub data Sample { time: Timestamp, force: Force }
 
-// `latest` is the last time that the sensor reported, whether or not it had a force then.
-pub type Curve { pub readonly samples: List<Sample>, pub readonly latest: Timestamp? }
+// `earliest` and `latest` are the first and last times that the sensor reported, whether or not it
+// had a force then.
+pub type Curve {
+  pub readonly samples: List<Sample>,
+  pub readonly earliest: Timestamp?,
+  pub readonly latest: Timestamp?,
+}
   claim is_in_order(@samples)
   claim every sample in @samples { @latest is some(time) and sample.time <= time }
 
@@ -21,13 +26,14 @@ pub spec fn is_in_order(samples: [Sample]) -> Bool {
   }
 }
 
-pub fn Curve.new() -> Curve { Curve { samples: [], latest: none } }
+pub fn Curve.new() -> Curve { Curve { samples: [], earliest: none, latest: none } }
 
 // Returns false, and changes nothing, unless the time is later than all the others. If the sensor
 // had no force then, the time moves on but there's no sample.
 pub fn Curve.add(edit self, time: Timestamp, reading: Force?) -> Bool {
   claim result == if old @latest is some(before) { before < time } else { true }
   claim if result { (old @samples).all(earlier => earlier.time < time) }
+  claim @earliest == if result and old @earliest is none { time } else { old @earliest }
   claim @latest == if result { time } else { old @latest }
   claim @samples
     == if result and reading is some(force) {
@@ -37,6 +43,7 @@ pub fn Curve.add(edit self, time: Timestamp, reading: Force?) -> Bool {
     }
 
   if @latest is some(before) and before >= time { return false }
+  if @earliest is none { @earliest = time }
   @latest = time
   if reading is some(force) { @samples.push(Sample { time, force }) }
   true
