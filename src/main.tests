@@ -271,6 +271,10 @@ test "each recording's steps are judged alone, and over half have to be short" w
   })
 }
 
+fn merge_warning(path: Str) -> Text {
+  "strokes: {path}: there's no rower column, so all rows are taken as one rower's\n"
+}
+
 test "rowers under another heading get the warning, and the next file doesn't" with scenarios {
   with_tool(() => {
     write_lines("seats.csv", "time,seat,force 0,1,0 0.05,2,0 0.1,1,0 0.15,2,0 0.2,1,0")
@@ -758,6 +762,31 @@ test "a sensor that starts late or dies gets a warning, by its own rower's rows"
 
       """
     expect run_command("{newtons} --rate 1 crew.csv") == CommandResult { stdout: expected }
+  })
+}
+
+test "rowers who follow one another under another heading get a warning" with scenarios {
+  with_tool(() => {
+    write_file(
+      "seats.csv",
+      each(
+        "time,seat,force\n0,1,0\n1,1,200\n2,1,0\n3,2,0\n4,2,400\n5,2,0\n",
+        "# rower,time,force\n1,0,0\n1,1,200\n1,2,0\n2,3,0\n2,4,400\n2,5,0\n",
+      ),
+    )
+    expected = """
+      seats.csv: 6 samples, 0 gaps
+      stroke  start s  duration s  peak N  impulse N·s  strokes/min
+           1    0.500       1.250   200.0        168.8            -
+           2    3.250       1.625   400.0        384.4         21.8
+
+      Averages
+      rower      counted  left out  duration s  peak N  impulse N·s  strokes/min
+      seats.csv        2         0       1.438   300.0        276.6         21.8
+
+      """
+    expect run_command("{newtons} --rate 1 seats.csv")
+      == CommandResult { stdout: expected, stderr: merge_warning("seats.csv") }
   })
 }
 
