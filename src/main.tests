@@ -790,6 +790,76 @@ test "rowers who follow one another under another heading get a warning" with sc
   })
 }
 
+table OtherHeading | written: Str {
+  seat             | "seat"
+  commented        | "# rower"
+  plural           | "rowers"
+  blank            | ""
+  quoted           | `"a,rower"`
+}
+
+type FewRows = Int where 0 <= it <= 3
+data Sheet { others: List<OtherHeading>, has_rower: Bool, is_reversed: Bool, row_count: FewRows }
+type Sheets = List<Sheet> where 1 <= it.size <= 3
+
+fn Sheet.contents(self) -> Text {
+  var contents = ",,,\n"  // A blank row isn't the header, however wide it is.
+  for row in 0..=@row_count {
+    var cells: List<Text> = if row == 0 { ["time", "force"] } else { ["{row}", "{row % 2 * 9}"] }
+    if @has_rower {
+      cells.push(if row == 0 { " Rower" } else { "Ann" })
+    }
+
+    for other in @others { cells.push(other.written) }
+    if @is_reversed { cells.reverse() }
+    contents += "{cells.join(",")}\n"
+  }
+
+  contents
+}
+
+fn run_sheets(sheets: [Sheet]) -> CommandResult {
+  var command: Text = options
+  for at, sheet in sheets {
+    write_file("{at}.csv", sheet.contents())
+    command += " {at}.csv"
+  }
+
+  run_command(command)
+}
+
+test "other columns change nothing, but for one warning in each file with no rower column" (
+  sheets: Sheets,
+) with scenarios {
+  var warnings = ""
+  for at, sheet in sheets {
+    if not sheet.has_rower and not sheet.others.is_empty() { warnings += merge_warning("{at}.csv") }
+    if sheet.row_count == 0 { break }  // Its header is accepted, and then the run stops.
+  }
+
+  with_tool(() => {
+    plain = run_sheets(sheets.map(sheet => Sheet { ..sheet, others: [] }))
+    expect run_sheets(sheets) == CommandResult { ..plain, stderr: warnings + plain.stderr }
+  })
+}
+
+test "that warning comes as soon as the header is accepted, and only then" with scenarios {
+  (contents, is_accepted, problem) = each(
+    ("time,seat,force\n0,1\n", true, "line 2: the header has 3 cells, but this has 2"),
+    ("time,seat,force\n0,1,0\n1,1,0", true, "line 3 wasn't used"),
+    ("time,seat,force", false, "line 1 wasn't used"),
+    ("time,seat,newtons\n0,1,0\n", false, "line 1: the header has no force column"),
+  )
+
+  with_tool(() => {
+    write_file("a.csv", contents)
+    stderr = run_command("{options} a.csv").stderr
+    warning = if is_accepted { merge_warning("a.csv") } else { "" }
+    expect stderr.starts_with("{warning}strokes: a.csv: {problem}")
+    expect stderr.count("no rower column") == if is_accepted { 1 } else { 0 }
+  })
+}
+
 test "a name can't send escape codes to the terminal" with scenarios {
   with_tool(() => {
     write_readings("a.csv", "Ann\u{1b}[2J", "0 5 0")
