@@ -37,6 +37,8 @@
 17. `No force after` appears just when a rower's last row in a file is over 1.5 sampling periods
     after their last force there, and `No force before` when their first row is that far before
     their first force. A recording with no force gets neither. They change no figure or exit code.
+18. A file gets one warning that it has no rower column just when its header is accepted with more
+    than two columns and none is `rower`. That changes no figure or exit code.
 
 ## Other rules
 - A reading that equals a threshold hasn't crossed it. `--low` has to be below `--high`.
@@ -47,6 +49,8 @@
   are dropped. So are invisible characters around a heading.
 - Rowers are listed in the order, and with the spelling, in which they first appear.
 - Blank rows are skipped. A file with no rows after its header is refused, as is one given twice.
+- For rule 18 a blank heading is a column, as in `time,force,`, and the warning comes even if the
+  file is then refused.
 - If any file is refused, there's no report for the others.
 - Each file is its own recording, so no stroke or cycle runs from one into the next.
 - A `NaN` may be written in any way that C prints one, such as `-nan` or `nan(ind)`.

@@ -108,6 +108,8 @@ Each file is a CSV in UTF-8, with a header:
   Put a sculler's two oars in two files, or give them two names.
 - A rower who's in several files gets one line of averages. A file with no `rower` column is a rower
   of its own, named after the file.
+- If a file has more than two columns and none is `rower`, as with `time,seat,force` or
+  `# rower,time,force`, a warning on standard error says that all its rows are taken as one rower's.
 - A blank or `NaN` force is a missing sample. Any other line that can't be read stops the run, with
   its file and line number.
 - A last line with no line ending isn't used, since the logger may have died while writing it. A

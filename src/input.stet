@@ -221,6 +221,12 @@ fn Reader.add_row(edit self) {
   if not @recordings.add(row, rower) { fail Problem.out_of_order(rower) }
 }
 
+// Returns true once a header is accepted that has no rower column, but has one besides time and
+// force, which may be what tells the rowers apart.
+pub fn Reader.may_merge_rowers(self) -> Bool {
+  @header is some(header) and header.rower is none and header.width > 2
+}
+
 // Returns the recordings in the order that their rowers first appeared.
 pub fn Reader.finish(take self) -> List<Recording> {
   claim if succeeds {

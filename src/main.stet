@@ -52,9 +52,14 @@ fn Options.piece_options(self) -> PieceOptions? {
 fn read_sections(file: cli.File, settings: Settings) -> List<Section> {
   var source = io.reader(file.path()), reader = input.Reader(file.text())
   var lines = streams.LineReader.new_fail_fast(input.max_line_bytes)
+  var has_warned_of_merge = false
   while lines.next(() => source.next()) {
     line = lines.line_with_ending()
     if line.ends_with("\n") { reader.add_line(line) } else { warn_of_cut_line(file, lines.number) }
+    if not has_warned_of_merge and reader.may_merge_rowers() {
+      warn_of_merge(file)
+      has_warned_of_merge = true
+    }
   }
 
   reader.finish().map(recording => Section.of(recording, file.text(), settings))
@@ -65,6 +70,11 @@ fn warn_of_cut_line(file: cli.File, number: Size) {
   Log.line(
     "strokes: {name}: line {number} wasn't used: it has no LF at its end, so it may be cut short"
   )
+}
+
+fn warn_of_merge(file: cli.File) {
+  name = system.unquoted_line(file.text())
+  Log.line("strokes: {name}: there's no rower column, so all rows are taken as one rower's")
 }
 
 // Returns a file that's the same as an earlier one, and so would count twice in the averages.

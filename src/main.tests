@@ -294,7 +294,8 @@ test "rowers under another heading get the warning, and the next file doesn't" w
       b.csv            1         0       0.125   200.0         16.9            -
 
       """
-    expect run_command("{newtons} --rate 10 seats.csv b.csv") == CommandResult { stdout: expected }
+    expect run_command("{newtons} --rate 10 seats.csv b.csv")
+      == CommandResult { stdout: expected, stderr: merge_warning("seats.csv") }
   })
 }
 
