@@ -919,6 +919,28 @@ test "a wrong command line is refused" with scenarios {
   })
 }
 
+test "an option with a value can't be given twice, even with the same one" with scenarios {
+  (name, first, other) = each(
+    ("--high", "100", "300"),
+    ("--low", "50", "60"),
+    ("--rate", "1", "2"),
+    ("--base", "2", "3"),
+    ("--min-strokes", "5", "6"),
+  )
+
+  again = "{name}{each(" ", "=")}{each(first, other)}"
+  once = "{newtons} --rate 1 --base 2 --pieces --min-strokes 5"
+  with_tool(() => {
+    for path in ["a.csv", "b.csv"] { write_forces(path, "0 200 0") }
+    expect run_command("{once} a.csv b.csv").exit_code == 0
+    for rest in ["{again} a.csv", "a.csv {again} b.csv"] {
+      outcome = run_command("{once} {rest}")
+      expect outcome.exit_code == 2 and outcome.stdout == ""
+      expect outcome.stderr.contains("{name} was given twice")
+    }
+  })
+}
+
 type FewStrokes = Int where 1 <= it <= 6
 
 fn piece_flags(min_strokes: FewStrokes, is_same_clock: Bool) -> Text {
