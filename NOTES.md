@@ -39,9 +39,12 @@
     their first force. A recording with no force gets neither. They change no figure or exit code.
 18. A file gets one warning that it has no rower column just when its header is accepted with more
     than two columns and none is `rower`. That changes no figure or exit code.
+19. No option's value is silently replaced by another. An option that takes a value is wrong if it's
+    given twice, even with the same value.
 
 ## Other rules
 - A reading that equals a threshold hasn't crossed it. `--low` has to be below `--high`.
+- `--pieces` or `--same-clock` given twice is the same as once.
 - Times and forces in a file are rounded to six places, with a tie going to the even digit. An
   option with more is refused.
 - A time is within ±1e12 s, a force within ±1e9 N, and a row within the CSV library's 1 MiB.

@@ -32,7 +32,9 @@ newtons. `--rate` is the sensors' samples per second. You can name several files
     Ann          4         1       0.794   521.3        269.3         24.5
     Bo           3         2       0.781   465.3        240.7         24.6
 
-It exits with 0 after a report, with 1 if a file can't be used, and with 2 for a wrong option.
+It exits with 0 after a report, with 1 if a file can't be used, and with 2 for a wrong option. An
+option applies to all the files, so one that takes a value can't be given twice, even with the same
+value.
 
 ## A steadier rate
 A rate that's timed over one stroke jumps about. `--base N` times it over N strokes, as a stopwatch

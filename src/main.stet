@@ -95,7 +95,7 @@ fn find_repeat(files: [cli.File]) -> cli.File? {
 fn give_up(message: Str) -> u8 { io.report(1, "strokes: {system.unquoted_line(message)}") }
 
 fn main() -> u8 {
-  options = cli.read<Options>("strokes") catch e { return cli.report(e) }
+  options = cli.read<Options>("strokes", reject_repeats: true) catch e { return cli.report(e) }
   thresholds = Thresholds { low: options.low, high: options.high }
   settings = Settings { thresholds, rate: options.rate }
 

@@ -910,6 +910,8 @@ test "a wrong command line is refused" with scenarios {
     ("{options} --base 2.5 a.csv", "--base"),
     ("{options} --base three a.csv", "--base"),
     ("{options} a.csv --base", "--base"),
+    ("{newtons} --rate 1 --high 300 a.csv", "--high was given twice"),
+    ("{newtons} --rate 1 --base 2 --base=2 a.csv", "--base was given twice"),
   )
 
   with_tool(() => {
@@ -938,6 +940,13 @@ test "an option with a value can't be given twice, even with the same one" with 
       expect outcome.exit_code == 2 and outcome.stdout == ""
       expect outcome.stderr.contains("{name} was given twice")
     }
+  })
+}
+
+test "a switch that's given twice is the same as once" with scenarios {
+  with_tool(() => {
+    write_forces("a.csv", "0 0")
+    expect_pieces("--pieces --same-clock --same-clock", "a.csv", "No pieces\n")
   })
 }
 
