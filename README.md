@@ -179,6 +179,8 @@ sample may leave no gap.
 - A row is refused unless it's later than all of that rower's earlier rows in the file, with or
   without a force.
 - Each rower in a file gets one recording, with all of their own samples and nobody else's.
+- A recording is marked for `No force before` or `No force after` just when one of that rower's rows
+  in the file is over 1.5 periods beyond their first or last force, and with that force's time.
 - Over several files, each rower is listed once, with all of their own strokes and nobody else's.
 - No input crashes the program, as by an overflow, unless it runs out of memory.
 
@@ -199,12 +201,13 @@ sample may leave no gap.
 - That a good file is accepted, and the message for a bad one.
 - That every whole line of every file is read, and that each recording reaches the report under its
   own file's name.
-- That a file given twice is refused, and that a line over the limit isn't read into memory.
+- That a file or an option's value given twice is refused, and that a line over the limit isn't read
+  into memory.
 - That the options reach the calculations, and that `--base` changes only the stroke tables' rates.
 - The printed report: which name and figure go in which cell, the units and places, the headings, and
   the words and times of a reason.
 - That each warning is printed, and changes nothing else. When to warn that most samples are followed
-  by a gap is only tested too.
+  by a gap, or that there's no rower column, is only tested too.
 - Building the pieces' tables: which time is taken as a stroke's start, which strokes and means go
   into each table, and that the printed tables add up to the averages.
 - That the pieces don't depend on the order of the files, or on how rowers' rows are mixed.

@@ -23,24 +23,25 @@ pub spec fn samples_of(rower_id: RowerId, rows: [Row]) -> [Sample] {
     }
 }
 
+// The curve's earliest and latest times are those of its own rower's rows, with a force or without.
+spec fn spans_own_rows(recording: Recording, rows: [Row]) -> Bool {
+  earliest = recording.curve.earliest else return false
+  latest = recording.curve.latest else return false
+  (any row in rows { row.rower_id == recording.rower_id and row.time == earliest })
+    and (any row in rows { row.rower_id == recording.rower_id and row.time == latest })
+    and every row in rows {
+      if row.rower_id == recording.rower_id { earliest <= row.time <= latest }
+    }
+}
+
 // `rows` has every row that was added. Only the claims use it, so it isn't stored.
 pub type Recordings { by_rower: Map<RowerId, Recording>, pub readonly rows: ProofOnly<List<Row>> }
   claim every rower_id, recording in @by_rower {
     recording.rower_id == rower_id and recording.curve.samples == samples_of(rower_id, @rows)
   }
 
-  // A curve's latest time is that of its own rower's latest row.
-  claim every rower_id, recording in @by_rower {
-    any row in @rows {
-      row.rower_id == rower_id and recording.curve.latest == row.time
-    }
-  }
-
-  claim every row in @rows {
-    @by_rower.get(row.rower_id) is some(recording)
-      and recording.curve.latest is some(latest)
-      and row.time <= latest
-  }
+  claim every _, recording in @by_rower { spans_own_rows(recording, @rows) }
+  claim every row in @rows { @by_rower.has(row.rower_id) }
 
 pub fn Recordings.new() -> Recordings {
   claim result.rows.is_empty()
@@ -72,7 +73,7 @@ pub fn Recordings.add(edit self, row: Row, spelling: Str) -> Bool {
 pub spec fn are_recordings_of(rows: [Row], recordings: [Recording]) -> Bool {
   (every recording in recordings {
     recording.curve.samples == samples_of(recording.rower_id, rows)
-      and any row in rows { row.rower_id == recording.rower_id }
+      and spans_own_rows(recording, rows)
   })
     and (every row in rows {
       any recording in recordings { recording.rower_id == row.rower_id }

@@ -9,7 +9,7 @@ import ./gaps {
 }
 import ./means { Mean }
 import ./pieces { BoatStroke, MinStrokes, Outing, outing_adds_up, rowed_by }
-import ./recordings { Recording, RowerId }
+import ./recordings { Recording, Row, RowerId, are_recordings_of, samples_of }
 import ./samples { Seconds, Timestamp }
 import ./stopwatch { Base, mean_cycle }
 import ./strokes { Settings, Stroke, find_strokes }
@@ -47,6 +47,40 @@ pub fn Section.of(recording: Recording, file_name: Str, settings: Settings) -> S
     no_force_after: no_force_after(recording.curve, settings.rate),
     strokes: find_strokes(recording.curve, settings),
   }
+}
+
+// A recording is marked with the time of its first or last force just when one of its rower's own
+// rows is over 1.5 periods beyond that. So a dead sensor is neither missed nor taken for another's.
+pub proof fn dead_sensors_are_marked(
+  rows: [Row],
+  recordings: [Recording],
+  at: Size,
+  file_name: Str,
+  settings: Settings,
+) {
+  require are_recordings_of(rows, recordings) and at < recordings.size
+
+  spec id = recordings[at].rower_id
+  spec forces = samples_of(id, rows)
+  spec section = Section.of(recordings[at], file_name, settings)
+
+  claim if forces.first() is some(first)
+      and rows.any(row => row.rower_id == id and is_long_wait(row.time, first.time, settings)) {
+    section.no_force_before == first.time
+  } else {
+    section.no_force_before is none
+  }
+
+  claim if forces.last() is some(last)
+      and rows.any(row => row.rower_id == id and is_long_wait(last.time, row.time, settings)) {
+    section.no_force_after == last.time
+  } else {
+    section.no_force_after is none
+  }
+}
+
+spec fn is_long_wait(from: Timestamp, to: Timestamp, settings: Settings) -> Bool {
+  2 * (to.units - from.units) * settings.rate.units > 3 * 1_000_000 * 1_000_000
 }
 
 pub data PieceOptions { min_strokes: MinStrokes, is_same_clock: Bool }
