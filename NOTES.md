@@ -1,11 +1,7 @@
 # Notes
 
 ## Open questions
-- **What should `--base N` show just after a gap, a rest or a stroke that's left out?** Its ticket
-  goes back N rows whatever is there, which would break rules 4, 5 and 9, and SPEC.md's rule on gaps.
-  So it stops at such a break, as it does at the top of a table (rule 15). Strokes at 0.5, 2.5, 19.5,
-  21.5 and 24.5 s show `-`, 30.0, `-`, 30.0 and 24.0 with `--base 3`, where the ticket's words give
-  `-`, 30.0, 6.3, 8.6 and 8.2. Would you rather see `-` until there are N cycles after the break?
+None.
 
 ## Rules that must always hold
 1. Noise around one threshold never splits a stroke in two.

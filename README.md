@@ -91,8 +91,8 @@ That report ends with:
   then one rower, but no stroke or cycle runs from one file into another.
 
 `--min-strokes` and `--same-clock` both need `--pieces`. There are three limits:
-- Paddling above `--high` through a rest joins two pieces.
-- A gap that hides everyone's strokes for over 10 seconds splits a piece.
+- Paddling or knocking the oar above `--high` through a rest joins two pieces.
+- A gap or a stuck sensor that hides everyone's strokes for over 10 seconds splits a piece.
 - `--same-clock` is taken on trust. Nothing checks that the files' clocks agree.
 
 ## Input
@@ -134,7 +134,8 @@ Each file is a CSV in UTF-8, with a header:
   before it to one after it.
 - **Knocks and stuck sensors.** A whole stroke counts if it lasts from 0.1 to 5 seconds, and is
   otherwise left out as too short or too long. That's judged to the microsecond, and not by the three
-  places shown, so you may see `too long, at 5.000 s`.
+  places shown, so you may see `too long, at 5.000 s`. No cycle passes over a stroke that's left out,
+  so a rower with a knock in every recovery has no rate.
 - **Strokes per minute.** A cycle runs from one stroke's start to the next one's, if both count and
   there's no gap between them. A stroke's rate is 60 over the cycle that leads up to it, or the mean
   of several with `--base`. A rower's is 60 over the mean of all their cycles.
@@ -142,6 +143,14 @@ Each file is a CSV in UTF-8, with a header:
   and the rest is no part of the rower's. The strokes on both sides still count. Readings can't tell
   a rest from a slow stroke, so rowing at under 6 a minute shows no rate, and a shorter pause still
   lowers it.
+
+## Limits
+- A stuck sensor or a knock that lasts from 0.1 to 5 seconds still counts.
+- A sensor whose rows simply stop gets no warning.
+- Forces are taken as written, even a drifted zero or an error code such as -9999.
+- A pull that never passes `--high` isn't seen, and lowers the rate.
+- Times that are too coarse for the rate look like gaps.
+- A copy of a file counts twice, and a seat number is the same rower in every file.
 
 ## What's proved, and what's tested
 The proofs are about the figures before they're printed, and take the libraries' own claims as given.

@@ -1,5 +1,8 @@
 # Reviews
 
+The owner has since settled questions 1 to 17, and the one on `--base`. The program was changed for
+1, 2, 3, 10 and 12, and stays as it was for the others.
+
 ## 2027-01-06, of 38b489b
 **No bug found.**
 
