@@ -894,6 +894,7 @@ test "if any file can't be read, there's no report" with scenarios {
 test "a wrong command line is refused" with scenarios {
   (arguments, message) = each(
     ("--low 4 --high 4 --rate 1 a.csv", "--low has to be below --high"),
+    ("--high 100 --low 100 --rate 1 a.csv", "--low has to be below --high"),
     ("--low 5 --high 4 --rate 1 a.csv", "--low has to be below --high"),
     ("--low 2 --high 4 --rate 0 a.csv", "--rate: has to be above 0"),
     ("--low 2 --high 4.0000001 --rate 1 a.csv", "--high"),
@@ -1149,5 +1150,130 @@ test "the longest gap, at the fastest rate" with scenarios {
         + "gap from -1000000000000.000 to 1000000000000.000 s",
       "a.csv 0 1 - - - -",
     ]
+  })
+}
+
+test "a spreadsheet's export is read, with its byte-order mark, quotes and spaces" with scenarios {
+  rows = [
+    "\u{feff}Force,note, Rower ,TIME",
+    `0,,"Lee, Jo",0`,
+    `0,"a ""b""",Bo,0`,
+    ",,,",
+    `4e2,,"LEE, JO",1`,
+    " 200 ,, bo ,1.0000000000000002",
+    "-nan(ind),,Bo,1.5",
+    `0,,"Lee, Jo",2`,
+    "0,,BO,2",
+  ]
+
+  with_tool(() => {
+    write_file("club.csv", rows.join("\r\n") + "\r\n")
+    expected = """
+      Lee, Jo in club.csv: 3 samples, 0 gaps
+      stroke  start s  duration s  peak N  impulse N·s  strokes/min
+           1    0.250       1.625   400.0        384.4            -
+
+      Bo in club.csv: 3 samples, 0 gaps
+      stroke  start s  duration s  peak N  impulse N·s  strokes/min
+           1    0.500       1.250   200.0        168.8            -
+
+      Averages
+      rower    counted  left out  duration s  peak N  impulse N·s  strokes/min
+      Lee, Jo        1         0       1.625   400.0        384.4            -
+      Bo             1         0       1.250   200.0        168.8            -
+
+      """
+    expect run_command("{newtons} --rate 1 club.csv") == CommandResult { stdout: expected }
+  })
+}
+
+test "a reading on a threshold, or between the two, neither begins nor ends a pull" with scenarios {
+  with_tool(() => {
+    write_lines(
+      "a.csv",
+      "time,force 0,70 1,200 2,0 3,100 4,0 5,200 6,50 7,200 8,0 9,60 10,40 11,60 12,0 "
+        + "13,200 14, 15,200 16, 17,200",
+    )
+    expected = """
+      a.csv: 16 samples, 2 gaps
+      stroke  start s  duration s  peak N  impulse N·s  strokes/min
+           1    1.000           -       -            -            -  left out: cut off by the start of the recording
+           2    4.500       3.250   200.0        418.8            -
+           3   13.000           -       -            -            -  left out: 2 gaps between 13.000 and 17.000 s; cut off by the end of the recording
+
+      Averages
+      rower  counted  left out  duration s  peak N  impulse N·s  strokes/min
+      a.csv        1         2       3.250   200.0        418.8            -
+
+      """
+    expect run_command("{newtons} --rate 1 a.csv") == CommandResult { stdout: expected }
+  })
+}
+
+test "times in milliseconds get the warning that most samples are followed by a gap"
+    with scenarios {
+  with_tool(() => {
+    write_lines("ms.csv", "time,force 0,0 1000,200 2000,0 3000,0")
+    expected = """
+      ms.csv: 4 samples, 3 gaps
+      Most samples are followed by a gap. Check --rate, and that times are in seconds.
+      stroke   start s  duration s  peak N  impulse N·s  strokes/min
+           1  1000.000           -       -            -            -  left out: 2 gaps between 0.000 and 2000.000 s
+
+      Averages
+      rower   counted  left out  duration s  peak N  impulse N·s  strokes/min
+      ms.csv        0         1           -       -            -            -
+
+      """
+    expect run_command("{newtons} --rate 1 ms.csv") == CommandResult { stdout: expected }
+  })
+}
+
+test "a last line with no ending gets a warning, and the strokes before it count" with scenarios {
+  with_tool(() => {
+    write_file("a.csv", "time,force\n0,0\n1,200\n2,0\n3,200\n4,1")
+    expected = """
+      a.csv: 4 samples, 0 gaps
+      stroke  start s  duration s  peak N  impulse N·s  strokes/min
+           1    0.500       1.250   200.0        168.8            -
+           2    3.000           -       -            -            -  left out: cut off by the end of the recording
+
+      Averages
+      rower  counted  left out  duration s  peak N  impulse N·s  strokes/min
+      a.csv        1         1       1.250   200.0        168.8            -
+
+      """
+    warning =
+      "strokes: a.csv: line 6 wasn't used: it has no LF at its end, so it may be cut short\n"
+    expect run_command("{newtons} --rate 1 a.csv")
+      == CommandResult { stdout: expected, stderr: warning }
+  })
+}
+
+test "a bad force in the second file is refused, with no report for the first" with scenarios {
+  with_tool(() => {
+    write_forces("a.csv", "0 200 0")
+    write_forces("b.csv", "0 oops 0")
+    expect run_command("{newtons} --rate 1 a.csv b.csv") == CommandResult {
+      exit_code: 1,
+      stderr: "strokes: b.csv: line 3: the force has to be a number of newtons, from -1e9 to 1e9\n",
+    }
+  })
+}
+
+test "a rower's time that repeats is refused, even in a row with no force" with scenarios {
+  with_tool(() => {
+    write_lines("a.csv", "time,rower,force 2,Ann,0 1,Bo,0 2,Ann,")
+    problem = "the time isn't later than that of the reading before it for Ann"
+    expect run_command("{newtons} --rate 1 a.csv")
+      == CommandResult { exit_code: 1, stderr: "strokes: a.csv: line 4: {problem}\n" }
+  })
+}
+
+test "a file with no rower column can't be counted twice under two paths" with scenarios {
+  with_tool(() => {
+    write_forces("a.csv", "0 200 0")
+    expect run_command("{newtons} --rate 1 a.csv ./a.csv")
+      == CommandResult { exit_code: 1, stderr: "strokes: ./a.csv: this file was given twice\n" }
   })
 }
