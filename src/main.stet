@@ -10,8 +10,9 @@ import ./gaps { SamplingRate }
 import ./input
 import ./pieces { MinStrokes }
 import ./pulls { Thresholds }
-import ./report { PieceOptions, Section }
+import ./report { PieceOptions }
 import ./samples { Force }
+import ./sections { Section }
 import ./stopwatch { Base }
 import ./strokes { Settings }
 
