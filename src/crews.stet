@@ -1,15 +1,17 @@
 // Forms the crews for the pieces: the rowers in each file, and their strokes in each piece.
 import ./pieces { BoatStroke, MinStrokes, Outing, outing_adds_up, rowed_by }
-import ./rowers { Rower, is_rower_in, lists_each_once }
+import ./rowers { Rower, is_joined_from, lists_each_once }
 import ./sections { Section }
 import ./strokes { Stroke }
 
-spec fn is_rower_of(section: Section, rower: Rower) -> Bool {
+// The rower is this section's, and has just its strokes.
+spec fn matches_section(section: Section, rower: Rower) -> Bool {
   rower.id == section.rower_id and rower.strokes == section.strokes
 }
 
 spec fn is_in_crew(section: Section, crews: Map<Text, List<Rower>>) -> Bool {
-  crews.get(section.file_name) is some(crew) and any rower in crew { is_rower_of(section, rower) }
+  crews.get(section.file_name) is some(crew)
+    and any rower in crew { matches_section(section, rower) }
 }
 
 // No file has two sections for one rower.
@@ -25,13 +27,13 @@ spec fn has_no_repeat(sections: [Section]) -> Bool {
 // Returns each file's rowers, in the order and spelling of `rowers`, with their strokes in that
 // file.
 pub fn crews_by_file(sections: [Section], rowers: [Rower]) -> Map<Text, List<Rower>> {
-  proved require every rower in rowers { is_rower_in(sections, rower) }
+  proved require every rower in rowers { is_joined_from(sections, rower) }
 
   // No file's crew has strokes from another file, or under another rower.
   claim every file_name, crew in result {
     every rower in crew {
       any section in sections {
-        section.file_name == file_name and is_rower_of(section, rower)
+        section.file_name == file_name and matches_section(section, rower)
       }
     }
   }

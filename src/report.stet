@@ -23,15 +23,74 @@ pub fn text(sections: [Section], base: Base, piece_options: PieceOptions?) -> Te
   options = piece_options else return parts.join("\n")
 
   if options.is_same_clock {
-    parts.append(piece_tables(rowers, "", options.min_strokes))
+    parts.append(outing_parts(rowers, "", options.min_strokes))
   } else {
     for file_name, crew in crews_by_file(sections, rowers) {
       place = " in {printf.replace_control_chars(file_name)}"
-      parts.append(piece_tables(crew, place, options.min_strokes))
+      parts.append(outing_parts(crew, place, options.min_strokes))
     }
   }
 
   parts.join("\n")
+}
+
+// Returns a table for each piece, and then one for any other strokes. `place` goes in the headings.
+fn outing_parts(crew: [Rower], place: Str, min_strokes: MinStrokes) -> List<Text> {
+  outing = Outing.of(boat_strokes(crew), min_strokes)
+  var parts = List<Text>()
+  for at, piece in outing.pieces {
+    (first, last) = (piece[0].stroke.start(), piece[piece.size - 1].stroke.start())
+    heading = "Piece {at + 1}{place}: {seconds(first)} to {seconds(last)} s\n"
+    parts.push(heading + comparison_table(crew_over(crew, piece)))
+  }
+
+  if outing.pieces.is_empty() { parts.push("No pieces{place}\n") }
+  if not outing.outside.is_empty() {
+    parts.push("Outside pieces{place}\n" + averages_table(crew_over(crew, outing.outside)))
+  }
+
+  parts
+}
+
+fn averages_table(rowers: [Rower]) -> Text {
+  var rows: List<List<Text>> = [averages_headings]
+  for rower in rowers { rows.push(averages_cells(rower, Averages.of(rower.strokes))) }
+  rower_table(rows)
+}
+
+// A piece's table has the averages, and each rower's mean impulse as a percentage of the highest.
+fn comparison_table(rowers: [Rower]) -> Text {
+  all_means = rowers.map(rower => Averages.of(rower.strokes))
+  top = Mean.highest(all_means.map(means => means.impulse))
+
+  var rows: List<List<Text>> = [averages_headings + ["% of top"]]
+  for at, means in all_means {
+    rows.push(averages_cells(rowers[at], means) + [figures.percentage(means.impulse, top)])
+  }
+
+  rower_table(rows)
+}
+
+const averages_headings: List<Text> = [
+  "rower", "counted", "left out", "duration s", "peak N", "impulse N·s", "strokes/min",
+]
+
+fn averages_cells(rower: Rower, means: Averages) -> List<Text> {
+  proved require means.cycle.fits_in_int()
+
+  [
+    rower.name,
+    "{means.duration.count}",
+    "{rower.strokes.size - means.duration.count}",
+    figures.seconds(means.duration),
+    figures.newtons(means.peak),
+    figures.newton_seconds(means.impulse),
+    figures.per_minute(means.cycle),
+  ]
+}
+
+fn rower_table(rows: [List<Text>]) -> Text {
+  unicode.format_table(rows, [:left, :right, :right, :right, :right, :right, :right, :right])
 }
 
 fn section_heading(section: Section) -> Text {
@@ -111,60 +170,3 @@ fn reason(flaw: Flaw) -> Text {
 }
 
 fn seconds(time: Seconds) -> Text { figures.seconds(Mean.single(time.units)) }
-
-fn averages_table(rowers: [Rower]) -> Text { rower_table(averages_rows(rowers)) }
-
-// The headings, and then a row for each rower.
-fn averages_rows(rowers: [Rower]) -> List<List<Text>> {
-  claim result.size == rowers.size + 1
-
-  var rows: List<List<Text>> = [
-    ["rower", "counted", "left out", "duration s", "peak N", "impulse N·s", "strokes/min"],
-  ]
-  for rower in rowers {
-    means = Averages.of(rower.strokes)
-    rows.push([
-      rower.name,
-      "{means.duration.count}",
-      "{rower.strokes.size - means.duration.count}",
-      figures.seconds(means.duration),
-      figures.newtons(means.peak),
-      figures.newton_seconds(means.impulse),
-      figures.per_minute(means.cycle),
-    ])
-  }
-
-  rows
-}
-
-fn rower_table(rows: [List<Text>]) -> Text {
-  unicode.format_table(rows, [:left, :right, :right, :right, :right, :right, :right, :right])
-}
-
-// Returns a table for each piece, and then one for any other strokes. `place` goes in the headings.
-fn piece_tables(crew: [Rower], place: Str, min_strokes: MinStrokes) -> List<Text> {
-  outing = Outing.of(boat_strokes(crew), min_strokes)
-  var parts = List<Text>()
-  for at, piece in outing.pieces {
-    (first, last) = (piece[0].stroke.start(), piece[piece.size - 1].stroke.start())
-    heading = "Piece {at + 1}{place}: {seconds(first)} to {seconds(last)} s\n"
-    parts.push(heading + piece_table(crew_over(crew, piece)))
-  }
-
-  if outing.pieces.is_empty() { parts.push("No pieces{place}\n") }
-  if not outing.outside.is_empty() {
-    parts.push("Outside pieces{place}\n" + averages_table(crew_over(crew, outing.outside)))
-  }
-
-  parts
-}
-
-fn piece_table(rowers: [Rower]) -> Text {
-  impulses = rowers.map(rower => Averages.of(rower.strokes).impulse)
-  top = Mean.highest(impulses)
-
-  var rows = averages_rows(rowers)
-  rows[0].push("% of top")
-  for at, impulse in impulses { rows[at + 1].push(figures.percentage(impulse, top)) }
-  rower_table(rows)
-}
