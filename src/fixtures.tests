@@ -1,6 +1,6 @@
 // Small curves for the tests of other modules.
 import ./pulls { Thresholds }
-import ./samples { Curve, Newtons, Sample, Seconds }
+import ./samples { Curve, Newtons, Sample, Seconds, Timestamp }
 
 pub const thresholds = Thresholds { low: 2, high: 4 }
 
@@ -14,4 +14,8 @@ pub fn curve_of(readings: Str) -> Curve {
   }
 
   curve
+}
+
+pub fn samples_at(times: [Timestamp]) -> List<Sample> {
+  times.map(time => Sample { time, force: 0 })
 }

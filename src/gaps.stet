@@ -1,5 +1,6 @@
-// Decides where samples are missing, given the sampling rate that the coach stated.
-import ./samples { Curve, Sample, Timestamp }
+// Judges the steps between samples by the sampling rate that the coach stated. One that's too long
+// is a gap, where samples are missing, and one that's short could hide a lost sample.
+import ./samples { Sample, Timestamp }
 
 pub type Hertz = Decimal(6)
 pub type SamplingRate = Hertz where it > 0, "has to be above 0"
@@ -11,7 +12,7 @@ pub data Gap { from: Timestamp, to: Timestamp }
 // step that's on time and one with a sample missing. It's in microseconds times microhertz.
 const longest_step = 1_500_000_000_000
 
-fn is_overdue(from: Timestamp, to: Timestamp, rate: SamplingRate) -> Bool {
+pub fn is_overdue(from: Timestamp, to: Timestamp, rate: SamplingRate) -> Bool {
   i128((to - from).units) * rate.units > longest_step
 }
 
@@ -81,56 +82,8 @@ pub proof fn listed_gaps_are_the_real_ones(
   }
 }
 
-// Returns the time of the first force, if the sensor had gone without one for as long as a gap.
-pub fn no_force_before(curve: Curve, rate: SamplingRate) -> Timestamp? {
-  first = try curve.samples.first()
-  if is_overdue(try curve.earliest, first.time, rate) { first.time } else { none }
-}
-
-// Returns the time of the last force, if the sensor then went without one for as long as a gap.
-pub fn no_force_after(curve: Curve, rate: SamplingRate) -> Timestamp? {
-  last = try curve.samples.last()
-  if is_overdue(last.time, try curve.latest, rate) { last.time } else { none }
-}
-
 // A step is short if two of them together aren't a gap, so that a lost sample would go unseen. That
 // makes it 0.75 of a sampling period or less.
-fn is_short(before: Sample, after: Sample, rate: SamplingRate) -> Bool {
+pub fn is_short(before: Sample, after: Sample, rate: SamplingRate) -> Bool {
   i128((after.time - before.time).units) * rate.units <= longest_step / 2
-}
-
-// More than half of the steps between neighboring samples are 0.75 of a period or less.
-pub spec fn is_mostly_short(samples: [Sample], rate: SamplingRate) -> Bool {
-  samples.size > 1 and 2 * short_steps(samples, samples.size - 1, rate) > samples.size - 1
-}
-
-// The number of short steps up to the sample at `last`.
-spec fn short_steps(samples: [Sample], last: Int, rate: SamplingRate) -> Int {
-  if not (0 < last < samples.size) { return 0 }
-  step = samples[last].time.units - samples[last - 1].time.units
-  short_steps(samples, last - 1, rate)
-    + if 4 * step * rate.units <= 3 * 1_000_000 * 1_000_000 { 1 } else { 0 }
-}
-
-pub fn rate_looks_too_low(samples: [Sample], rate: SamplingRate) -> Bool {
-  claim result == is_mostly_short(samples, rate)
-
-  if samples.is_empty() { return false }
-  var short_count = 0
-  for at in 1..samples.size {
-    if is_short(samples[at - 1], samples[at], rate) { short_count += 1 }
-  }
-
-  short_count * 2 > samples.size - 1
-}
-
-// If the stated rate is so low that no lost sample would leave a gap, the coach is told. This takes
-// the samples to be evenly spaced, `step` microseconds apart.
-pub proof fn hidden_losses_get_a_warning(samples: [Sample], rate: SamplingRate, step: Int) {
-  require samples.size > 2
-  require every at in 1..samples.size {
-    samples[at].time.units - samples[at - 1].time.units == step
-  }
-
-  claim is_mostly_short(samples, rate) == not is_gap(samples[0], samples[2], rate)
 }

@@ -12,6 +12,7 @@ import ./samples { Seconds }
 import ./sections { Section }
 import ./stopwatch { Base, mean_cycle }
 import ./strokes { Stroke }
+import ./warnings { Warning }
 
 pub data PieceOptions { min_strokes: MinStrokes, is_same_clock: Bool }
 
@@ -94,32 +95,25 @@ fn rower_table(rows: [List<Text>]) -> Text {
 }
 
 fn section_heading(section: Section) -> Text {
-  title = if section.rower_id is :of_file(_) {
-    section.file_name
-  } else {
-    "{section.rower} in {section.file_name}"
-  }
+  file_name = section.file_name
+  title = if section.rower_id is :of_file(_) { file_name } else { "{section.rower} in {file_name}" }
+  samples = section.sample_count.with_noun("sample", "samples")
+  gaps = section.gap_count.with_noun("gap", "gaps")
 
-  counts = "{section.sample_count.with_noun("sample", "samples")}, {section.gap_count.with_noun("gap", "gaps")}"
-  var heading = "{printf.replace_control_chars(title)}: {counts}\n"
-  if section.gap_count * 2 > section.sample_count {
-    heading += "Most samples are followed by a gap. Check --rate, and that times are in seconds.\n"
-  }
-
-  if section.is_rate_too_low {
-    heading += "Most samples come too soon for --rate, so gaps may be missed. "
-    heading += "Check --rate, and the rower column.\n"
-  }
-
-  if section.no_force_before is some(time) {
-    heading += "No force before {seconds(time)} s. Check the sensor.\n"
-  }
-
-  if section.no_force_after is some(time) {
-    heading += "No force after {seconds(time)} s. Check the sensor.\n"
-  }
-
+  var heading = "{printf.replace_control_chars(title)}: {samples}, {gaps}\n"
+  for warning in section.warnings { heading += "{warning_line(warning)}\n" }
   heading
+}
+
+fn warning_line(warning: Warning) -> Text {
+  match warning {
+    :mostly_gaps =>
+      "Most samples are followed by a gap. Check --rate, and that times are in seconds."
+    :rate_too_low => "Most samples come too soon for --rate, so gaps may be missed. "
+      + "Check --rate, and the rower column."
+    :no_force_before(time) => "No force before {seconds(time)} s. Check the sensor."
+    :no_force_after(time) => "No force after {seconds(time)} s. Check the sensor."
+  }
 }
 
 fn stroke_table(strokes: [Stroke], base: Base) -> Text {
