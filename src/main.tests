@@ -1,26 +1,16 @@
 // These tests run the real main on a simulated machine.
 import server/scenarios { CommandResult, run_command, write_file }
+import ./end_to_end/harness {
+  high_100_low_50, high_4_low_2, is_counted_row, is_stroke_row, single_spaced, summary_tables,
+  with_tool, write_crew, write_forces, write_lines,
+}
 import ./model
 import ./samples { Seconds }
 import ./stopwatch { Base }
 
-const options = "--low 2 --high 4 --rate 1"
-
-fn with_tool(scene: fn()) { scenarios.run(main, autostart: false, scene) }
-
-// Writes a file with a reading each second from 0, such as "0 5 _ 0", where _ is a missing one.
-fn write_readings(path: Str, rower: Str, readings: Str) {
-  var contents = "time,rower,force\n"
-  for at, force in readings.words().list() {
-    if force != "_" { contents += "{at},{rower},{force}\n" }
-  }
-
-  write_file(path, contents)
-}
-
 test "the report has each stroke's figures, or its reason" with scenarios {
   with_tool(() => {
-    write_readings("a.csv", "Ann", "9 0 8 12 8 0 4 6 2 0 9 _ 9 0 9 _ 9 _ 9")
+    write_crew("a.csv", [("Ann", "9 0 8 12 8 0 4 6 2 0 9 _ 9 0 9 _ 9 _ 9")])
     expected = """
       Ann in a.csv: 16 samples, 3 gaps
       stroke  start s  duration s  peak N  impulse N·s  strokes/min
@@ -35,22 +25,21 @@ test "the report has each stroke's figures, or its reason" with scenarios {
       Ann          2         3       2.625     9.0         17.9         13.3
 
       """
-    expect run_command("{options} a.csv") == CommandResult { stdout: expected }
+    expect run_command("{high_4_low_2} --rate 1 a.csv") == CommandResult { stdout: expected }
   })
 }
 
 // Runs the command, and returns each rower's line of averages with single spaces.
 fn averages_in(files: Str) -> List<Text> {
-  (_, rest) = run_command("{options} {files}").stdout.cut_text("\nAverages\n")
-  lines = (rest else panic("a report has averages")).lines()
-  lines[1..].map(line => line.words().list().join(" "))
+  report = run_command("{high_4_low_2} --rate 1 {files}").stdout
+  summary_tables(report)[0].lines()[1..].map(single_spaced)
 }
 
 test "a rower's files are averaged together, but no stroke or cycle spans two" with scenarios {
   with_tool(() => {
-    write_readings("a.csv", "Ann", "0 4 6 2 0 4 6 2 0 9")
-    write_readings("b.csv", "Bo", "9 0")
-    write_readings("c.csv", "ANN", "_ _ _ _ _ _ _ _ _ _ 0 8 12 8 0")
+    write_crew("a.csv", [("Ann", "0 4 6 2 0 4 6 2 0 9")])
+    write_crew("b.csv", [("Bo", "9 0")])
+    write_crew("c.csv", [("ANN", "_ _ _ _ _ _ _ _ _ _ 0 8 12 8 0")])
     expect averages_in("a.csv b.csv c.csv") == ["Ann 3 1 2.417 8.0 14.9 15.0", "Bo 0 1 - - - -"]
   })
 }
@@ -65,7 +54,7 @@ test "files with no rower column are never averaged together" with scenarios {
 test "a file with no rower column isn't taken for a rower of the same name" with scenarios {
   with_tool(() => {
     write_file("ann", "time,force\n0,9\n")
-    write_readings("b.csv", "ann", "0 4 6 2 0")
+    write_crew("b.csv", [("ann", "0 4 6 2 0")])
     expect averages_in("ann b.csv") == ["ann 0 1 - - - -", "ann 1 0 2.000 6.0 9.0 -"]
   })
 }
@@ -73,7 +62,7 @@ test "a file with no rower column isn't taken for a rower of the same name" with
 test "a force that's cut short in the last line doesn't end a pull" with scenarios {
   with_tool(() => {
     write_file("a.csv", "time,force\n0,0\n1,120\n2,1")  // The logger died while writing 150.
-    outcome = run_command("{options} a.csv")
+    outcome = run_command("{high_4_low_2} --rate 1 a.csv")
     expect outcome.exit_code == 0
     expect outcome.stdout.contains("left out: cut off by the end of the recording")
     expect outcome.stderr
@@ -84,8 +73,8 @@ test "a force that's cut short in the last line doesn't end a pull" with scenari
 // Returns the report's rows for the strokes that count.
 fn counted_in(contents: Str) -> List<Text> {
   write_file("a.csv", contents)
-  rows = run_command("{options} a.csv").stdout.lines()
-  rows.filter(row => row.starts_with(" ") and not row.contains("left out")).map(row => "{row}")
+  rows = run_command("{high_4_low_2} --rate 1 a.csv").stdout.lines()
+  rows.filter(is_counted_row).map(row => "{row}")
 }
 
 // Each last cell here has a start that reads as another valid one, which would change a stroke.
@@ -113,12 +102,12 @@ test "wherever a file is cut off, just the strokes that were all written count" 
 
 test "a file can't be counted twice" with scenarios {
   with_tool(() => {
-    write_readings("a.csv", "Ann", "0 5 0")
-    expect run_command("{options} a.csv ./a.csv")
+    write_crew("a.csv", [("Ann", "0 5 0")])
+    expect run_command("{high_4_low_2} --rate 1 a.csv ./a.csv")
       == CommandResult { exit_code: 1, stderr: "strokes: ./a.csv: this file was given twice\n" }
 
-    write_readings("b.csv", "Bo", "0 5 0")
-    expect run_command("{options} a.csv b.csv a.csv")
+    write_crew("b.csv", [("Bo", "0 5 0")])
+    expect run_command("{high_4_low_2} --rate 1 a.csv b.csv a.csv")
       == CommandResult { exit_code: 1, stderr: "strokes: a.csv: this file was given twice\n" }
   })
 }
@@ -126,25 +115,13 @@ test "a file can't be counted twice" with scenarios {
 test "the report helps with a wrong threshold, rate or unit" with scenarios {
   with_tool(() => {
     write_file("ms.csv", "\u{feff}time,force\r\n0,0\r\n1000,3\r\n2000,0\r\n")
-    expect run_command("{options} ms.csv").stdout.lines()[..3] == [
+    expect run_command("{high_4_low_2} --rate 1 ms.csv").stdout.lines()[..3] == [
       "ms.csv: 3 samples, 2 gaps",
       "Most samples are followed by a gap. Check --rate, and that times are in seconds.",
       "No strokes: no reading is above the high threshold.",
     ]
   })
 }
-
-// Writes a file whose lines are given with spaces between them.
-fn write_lines(path: Str, lines: Str) { write_file(path, lines.words().list().join("\n") + "\n") }
-
-// Writes a file with no rower column, and a force each second from 0.
-fn write_forces(path: Str, forces: Str) {
-  var lines = "time,force"
-  for at, force in forces.words().list() { lines += " {at},{force}" }
-  write_lines(path, lines)
-}
-
-const newtons = "--high 100 --low 50"
 
 test "a rest is no part of any stroke rate" with scenarios {
   with_tool(() => {
@@ -163,7 +140,7 @@ test "a rest is no part of any stroke rate" with scenarios {
       a.csv        5         0       1.250   200.0        168.8         30.0
 
       """
-    expect run_command("{newtons} --rate 1 a.csv") == CommandResult { stdout: expected }
+    expect run_command("{high_100_low_50} --rate 1 a.csv") == CommandResult { stdout: expected }
   })
 }
 
@@ -183,17 +160,16 @@ test "a cycle of exactly 10 seconds counts, and a longer one doesn't" with scena
       a.csv        3         0       1.249   199.9        168.6          6.0
 
       """
-    expect run_command("{newtons} --rate 1 a.csv") == CommandResult { stdout: expected }
+    expect run_command("{high_100_low_50} --rate 1 a.csv") == CommandResult { stdout: expected }
   })
 }
 
 test "each rower's rests are their own" with scenarios {
   with_tool(() => {
-    ann = "0 200 0 0 0 0 0 0 0 0 0 0 0 400 0".words().list()
-    bo = "0 200 0 0 0 200 0 0 0 200 0 0 0 200 0".words().list()
-    var lines = "time,rower,force"
-    for at in 0..ann.size { lines += " {at},Ann,{ann[at]} {at},Bo,{bo[at]}" }
-    write_lines("pair.csv", lines)
+    write_crew("pair.csv", [
+      ("Ann", "0 200 0 0 0 0 0 0 0 0 0 0 0 400 0"),
+      ("Bo", "0 200 0 0 0 200 0 0 0 200 0 0 0 200 0"),
+    ])
     expected = """
       Ann in pair.csv: 15 samples, 0 gaps
       stroke  start s  duration s  peak N  impulse N·s  strokes/min
@@ -213,7 +189,7 @@ test "each rower's rests are their own" with scenarios {
       Bo           4         0       1.250   200.0        168.8         15.0
 
       """
-    expect run_command("{newtons} --rate 1 pair.csv") == CommandResult { stdout: expected }
+    expect run_command("{high_100_low_50} --rate 1 pair.csv") == CommandResult { stdout: expected }
   })
 }
 
@@ -231,7 +207,7 @@ test "a rate that's too low gets a warning, and still decides what a gap is" wit
       a.csv        1         0       0.103   430.0         38.1            -
 
       """
-    expect run_command("{newtons} --rate 10 a.csv") == CommandResult { stdout: expected }
+    expect run_command("{high_100_low_50} --rate 10 a.csv") == CommandResult { stdout: expected }
   })
 }
 
@@ -267,7 +243,7 @@ test "each recording's steps are judged alone, and over half have to be short" w
       Di           0         0           -       -            -            -
 
       """
-    expect run_command("{newtons} --rate 1 four.csv") == CommandResult { stdout: expected }
+    expect run_command("{high_100_low_50} --rate 1 four.csv") == CommandResult { stdout: expected }
   })
 }
 
@@ -294,7 +270,7 @@ test "rowers under another heading get the warning, and the next file doesn't" w
       b.csv            1         0       0.125   200.0         16.9            -
 
       """
-    expect run_command("{newtons} --rate 10 seats.csv b.csv")
+    expect run_command("{high_100_low_50} --rate 10 seats.csv b.csv")
       == CommandResult { stdout: expected, stderr: merge_warning("seats.csv") }
   })
 }
@@ -312,24 +288,14 @@ test "a row with no force makes no short step" with scenarios {
       a.csv        1         0       0.225   200.0         36.9            -
 
       """
-    expect run_command("{newtons} --rate 10 a.csv") == CommandResult { stdout: expected }
+    expect run_command("{high_100_low_50} --rate 10 a.csv") == CommandResult { stdout: expected }
   })
-}
-
-// Writes a file with a force each second from 0 for each rower, with their rows mixed.
-fn write_crew(path: Str, crew: [(Str, Str)]) {
-  var lines = "time,rower,force"
-  for at in 0..crew[0].1.words().count() {
-    for (rower, forces) in crew { lines += " {at},{rower},{forces.words().list()[at]}" }
-  }
-
-  write_lines(path, lines)
 }
 
 // Expects the report that's printed without --pieces, and then a blank line and these tables.
 fn expect_pieces(piece_options: Str, files: Str, tables: Str) {
-  plain = run_command("{newtons} --rate 1 {files}").stdout
-  expect run_command("{newtons} --rate 1 --pieces {piece_options} {files}")
+  plain = run_command("{high_100_low_50} --rate 1 {files}").stdout
+  expect run_command("{high_100_low_50} --rate 1 --pieces {piece_options} {files}")
     == CommandResult { stdout: "{plain}\n{tables}" }
 }
 
@@ -529,7 +495,8 @@ test "--base times each stroke's rate over several strokes" with scenarios {
       a.csv        6         0       1.250   200.0        168.8         23.1
 
       """
-    expect run_command("{newtons} --rate 1 --base 3 a.csv") == CommandResult { stdout: expected }
+    expect run_command("{high_100_low_50} --rate 1 --base 3 a.csv")
+      == CommandResult { stdout: expected }
   })
 }
 
@@ -551,7 +518,7 @@ test "a base of 1 is the same as none" with scenarios {
       a.csv        6         0       1.250   200.0        168.8         23.1
 
       """
-    expect run_command("{newtons} --rate 1 {each("--base 1 a.csv", "a.csv")}")
+    expect run_command("{high_100_low_50} --rate 1 {each("--base 1 a.csv", "a.csv")}")
       == CommandResult { stdout: expected }
   })
 }
@@ -574,7 +541,8 @@ test "a base may be more than the strokes, and one that's left out has no rate" 
       a.csv        5         1       1.220   210.0        169.5         18.8
 
       """
-    expect run_command("{newtons} --rate 1 --base 10 a.csv") == CommandResult { stdout: expected }
+    expect run_command("{high_100_low_50} --rate 1 --base 10 a.csv")
+      == CommandResult { stdout: expected }
   })
 }
 
@@ -611,7 +579,7 @@ test "a base goes back in the rower's own table, and leaves the pieces alone" wi
       Bo           4         0       1.425   300.0        276.0         20.7      71.8
 
       """
-    expect run_command("{newtons} --rate 1 --base 2 --pieces --min-strokes 3 pair.csv")
+    expect run_command("{high_100_low_50} --rate 1 --base 2 --pieces --min-strokes 3 pair.csv")
       == CommandResult { stdout: expected }
   })
 }
@@ -645,7 +613,7 @@ test "a stuck sensor is in no average or rate, but helps to make a piece" with s
       a.csv        6         2       1.250   200.0        168.8         26.7     100.0
 
       """
-    expect run_command("{newtons} --rate 1 --base 3 --pieces --min-strokes 5 a.csv")
+    expect run_command("{high_100_low_50} --rate 1 --base 3 --pieces --min-strokes 5 a.csv")
       == CommandResult { stdout: expected }
   })
 }
@@ -669,7 +637,7 @@ test "a pull of exactly 5 seconds counts, and a long one with a gap has just tha
       a.csv        1         2       5.000   200.0        937.5            -
 
       """
-    expect run_command("{newtons} --rate 1 a.csv") == CommandResult { stdout: expected }
+    expect run_command("{high_100_low_50} --rate 1 a.csv") == CommandResult { stdout: expected }
   })
 }
 
@@ -694,7 +662,7 @@ test "a knock of the oar is in no average or rate" with scenarios {
       a.csv        4         1       0.813   400.0        192.2         30.0
 
       """
-    expect run_command("{newtons} --rate 2 a.csv") == CommandResult { stdout: expected }
+    expect run_command("{high_100_low_50} --rate 2 a.csv") == CommandResult { stdout: expected }
   })
 }
 
@@ -716,7 +684,7 @@ test "a pull of exactly 0.1 seconds counts, and a shorter one doesn't" with scen
       a.csv        1         2       0.100   200.0         13.8            -
 
       """
-    expect run_command("{newtons} --rate 10 a.csv") == CommandResult { stdout: expected }
+    expect run_command("{high_100_low_50} --rate 10 a.csv") == CommandResult { stdout: expected }
   })
 }
 
@@ -762,7 +730,7 @@ test "a sensor that starts late or dies gets a warning, by its own rower's rows"
       Ed           0         0           -       -            -            -
 
       """
-    expect run_command("{newtons} --rate 1 crew.csv") == CommandResult { stdout: expected }
+    expect run_command("{high_100_low_50} --rate 1 crew.csv") == CommandResult { stdout: expected }
   })
 }
 
@@ -786,7 +754,7 @@ test "rowers who follow one another under another heading get a warning" with sc
       seats.csv        2         0       1.438   300.0        276.6         21.8
 
       """
-    expect run_command("{newtons} --rate 1 seats.csv")
+    expect run_command("{high_100_low_50} --rate 1 seats.csv")
       == CommandResult { stdout: expected, stderr: merge_warning("seats.csv") }
   })
 }
@@ -820,7 +788,7 @@ fn Sheet.contents(self) -> Text {
 }
 
 fn run_sheets(sheets: [Sheet]) -> CommandResult {
-  var command: Text = options
+  var command = "{high_4_low_2} --rate 1"
   for at, sheet in sheets {
     write_file("{at}.csv", sheet.contents())
     command += " {at}.csv"
@@ -854,7 +822,7 @@ test "that warning comes as soon as the header is accepted, and only then" with 
 
   with_tool(() => {
     write_file("a.csv", contents)
-    stderr = run_command("{options} a.csv").stderr
+    stderr = run_command("{high_4_low_2} --rate 1 a.csv").stderr
     warning = if is_accepted { merge_warning("a.csv") } else { "" }
     expect stderr.starts_with("{warning}strokes: a.csv: {problem}")
     expect stderr.count("no rower column") == if is_accepted { 1 } else { 0 }
@@ -863,30 +831,32 @@ test "that warning comes as soon as the header is accepted, and only then" with 
 
 test "a name can't send escape codes to the terminal" with scenarios {
   with_tool(() => {
-    write_readings("a.csv", "Ann\u{1b}[2J", "0 5 0")
-    output = run_command("{options} a.csv").stdout
+    write_crew("a.csv", [("Ann\u{1b}[2J", "0 5 0")])
+    output = run_command("{high_4_low_2} --rate 1 a.csv").stdout
     expect output.starts_with("Ann") and not output.contains("\u{1b}")
   })
 }
 
 test "nor can a name in a piece's table, or a file's in its heading" with scenarios {
   with_tool(() => {
-    write_readings("a\u{1b}.csv", "Ann\u{1b}[2J", "0 5 0")
-    output = run_command("{options} --pieces --min-strokes {each(1, 1000)} a\u{1b}.csv").stdout
+    write_crew("a\u{1b}.csv", [("Ann\u{1b}[2J", "0 5 0")])
+    output = run_command(
+      "{high_4_low_2} --rate 1 --pieces --min-strokes {each(1, 1000)} a\u{1b}.csv"
+    ).stdout
     expect output.contains(" in a\u{fffd}.csv") and not output.contains("\u{1b}")
   })
 }
 
 test "if any file can't be read, there's no report" with scenarios {
   with_tool(() => {
-    write_readings("a.csv", "Ann", "0 5 0")
-    write_readings("b.csv", "Bo", "0 oops 0")
-    expect run_command("{options} a.csv b.csv") == CommandResult {
+    write_crew("a.csv", [("Ann", "0 5 0")])
+    write_crew("b.csv", [("Bo", "0 oops 0")])
+    expect run_command("{high_4_low_2} --rate 1 a.csv b.csv") == CommandResult {
       exit_code: 1,
       stderr: "strokes: b.csv: line 3: the force has to be a number of newtons, from -1e9 to 1e9\n",
     }
 
-    expect run_command("{options} a.csv c.csv")
+    expect run_command("{high_4_low_2} --rate 1 a.csv c.csv")
       == CommandResult { exit_code: 1, stderr: "strokes: c.csv: no such file or folder\n" }
   })
 }
@@ -901,18 +871,24 @@ test "a wrong command line is refused" with scenarios {
     ("--low 2 --high 1000000001 --rate 1 a.csv", "--high"),
     ("--low 2 --high 4 a.csv", "--rate is needed"),
     ("--low 2 --high 4 --rate 1", "FILE"),
-    ("{newtons} --rate 1 --same-clock a.csv", "--same-clock needs --pieces"),
-    ("{options} --min-strokes 5 a.csv", "--min-strokes needs --pieces"),
-    ("{options} --pieces --min-strokes 0 a.csv", "--min-strokes: has to be from 1 to 1000"),
-    ("{options} --pieces --min-strokes 1001 a.csv", "--min-strokes: has to be from 1 to 1000"),
-    ("{newtons} --rate 1 --base 0 a.csv", "--base: has to be from 1 to 10"),
-    ("{newtons} --rate 1 --base 11 a.csv", "--base: has to be from 1 to 10"),
-    ("{options} --base -1 a.csv", "--base"),
-    ("{options} --base 2.5 a.csv", "--base"),
-    ("{options} --base three a.csv", "--base"),
-    ("{options} a.csv --base", "--base"),
-    ("{newtons} --rate 1 --high 300 a.csv", "--high was given twice"),
-    ("{newtons} --rate 1 --base 2 --base=2 a.csv", "--base was given twice"),
+    ("{high_100_low_50} --rate 1 --same-clock a.csv", "--same-clock needs --pieces"),
+    ("{high_4_low_2} --rate 1 --min-strokes 5 a.csv", "--min-strokes needs --pieces"),
+    (
+      "{high_4_low_2} --rate 1 --pieces --min-strokes 0 a.csv",
+      "--min-strokes: has to be from 1 to 1000",
+    ),
+    (
+      "{high_4_low_2} --rate 1 --pieces --min-strokes 1001 a.csv",
+      "--min-strokes: has to be from 1 to 1000",
+    ),
+    ("{high_100_low_50} --rate 1 --base 0 a.csv", "--base: has to be from 1 to 10"),
+    ("{high_100_low_50} --rate 1 --base 11 a.csv", "--base: has to be from 1 to 10"),
+    ("{high_4_low_2} --rate 1 --base -1 a.csv", "--base"),
+    ("{high_4_low_2} --rate 1 --base 2.5 a.csv", "--base"),
+    ("{high_4_low_2} --rate 1 --base three a.csv", "--base"),
+    ("{high_4_low_2} --rate 1 a.csv --base", "--base"),
+    ("{high_100_low_50} --rate 1 --high 300 a.csv", "--high was given twice"),
+    ("{high_100_low_50} --rate 1 --base 2 --base=2 a.csv", "--base was given twice"),
   )
 
   with_tool(() => {
@@ -932,7 +908,7 @@ test "an option with a value can't be given twice, even with the same one" with 
   )
 
   again = "{name}{each(" ", "=")}{each(first, other)}"
-  once = "{newtons} --rate 1 --base 2 --pieces --min-strokes 5"
+  once = "{high_100_low_50} --rate 1 --base 2 --pieces --min-strokes 5"
   with_tool(() => {
     for path in ["a.csv", "b.csv"] { write_forces(path, "0 200 0") }
     expect run_command("{once} a.csv b.csv").exit_code == 0
@@ -960,8 +936,7 @@ fn piece_flags(min_strokes: FewStrokes, is_same_clock: Bool) -> Text {
 // Returns the report's lines, with the last column cut from each counted stroke's row.
 fn without_stroke_rates(report: Str) -> List<Text> {
   report.lines().map(line => {
-    is_counted = line.starts_with(" ") and not line.contains("left out")
-    "{if is_counted { line.first_bytes(line.size - "strokes/min".size) } else { line }}"
+    "{if is_counted_row(line) { line.first_bytes(line.size - "strokes/min".size) } else { line }}"
   })
 }
 
@@ -1043,9 +1018,8 @@ fn piece_rows(flags: Str, files: [(Text, model.Log)]) -> List<Text> {
     command += " {name}"
   }
 
-  (_, rest) = run_command(command).stdout.cut_text("\nAverages\n")
-  tables = (rest else panic("a report has averages")).split_text("\n\n").list()[1..]
-  rows = tables.flat_map(table => {
+  report = run_command(command).stdout
+  rows = summary_tables(report)[1..].flat_map(table => {
     lines = table.lines()
     lines.map(line => "{lines[0]} {line}".lower_ascii())
   })
@@ -1072,17 +1046,11 @@ test "pieces don't depend on the order of the files, or on how rows are mixed" (
 
 // Returns the rows of figures, with single spaces, for forces that are `step` apart from `start`.
 fn figures_for(settings: Str, start: Seconds, step: Seconds, forces: [Int]) -> List<Text> {
-  var contents = "time,force\n", time = start
-  for force in forces {
-    contents += "{time},{force}\n"
-    time += step
-  }
-
-  write_file("a.csv", contents)
+  write_forces("a.csv", forces.map(force => "{force}").join(" "), start, step)
   outcome = run_command("{settings} a.csv")
   expect outcome.exit_code == 0 and outcome.stderr == ""
-  rows = outcome.stdout.lines().filter(line => line.starts_with(" ") or line.starts_with("a.csv "))
-  rows.map(line => line.words().list().join(" "))
+  rows = outcome.stdout.lines().filter(line => is_stroke_row(line) or line.starts_with("a.csv "))
+  rows.map(single_spaced)
 }
 
 const most = 1_000_000_000
@@ -1183,7 +1151,7 @@ test "a spreadsheet's export is read, with its byte-order mark, quotes and space
       Bo             1         0       1.250   200.0        168.8            -
 
       """
-    expect run_command("{newtons} --rate 1 club.csv") == CommandResult { stdout: expected }
+    expect run_command("{high_100_low_50} --rate 1 club.csv") == CommandResult { stdout: expected }
   })
 }
 
@@ -1206,7 +1174,7 @@ test "a reading on a threshold, or between the two, neither begins nor ends a pu
       a.csv        1         2       3.250   200.0        418.8            -
 
       """
-    expect run_command("{newtons} --rate 1 a.csv") == CommandResult { stdout: expected }
+    expect run_command("{high_100_low_50} --rate 1 a.csv") == CommandResult { stdout: expected }
   })
 }
 
@@ -1225,7 +1193,7 @@ test "times in milliseconds get the warning that most samples are followed by a 
       ms.csv        0         1           -       -            -            -
 
       """
-    expect run_command("{newtons} --rate 1 ms.csv") == CommandResult { stdout: expected }
+    expect run_command("{high_100_low_50} --rate 1 ms.csv") == CommandResult { stdout: expected }
   })
 }
 
@@ -1245,7 +1213,7 @@ test "a last line with no ending gets a warning, and the strokes before it count
       """
     warning =
       "strokes: a.csv: line 6 wasn't used: it has no LF at its end, so it may be cut short\n"
-    expect run_command("{newtons} --rate 1 a.csv")
+    expect run_command("{high_100_low_50} --rate 1 a.csv")
       == CommandResult { stdout: expected, stderr: warning }
   })
 }
@@ -1254,7 +1222,7 @@ test "a bad force in the second file is refused, with no report for the first" w
   with_tool(() => {
     write_forces("a.csv", "0 200 0")
     write_forces("b.csv", "0 oops 0")
-    expect run_command("{newtons} --rate 1 a.csv b.csv") == CommandResult {
+    expect run_command("{high_100_low_50} --rate 1 a.csv b.csv") == CommandResult {
       exit_code: 1,
       stderr: "strokes: b.csv: line 3: the force has to be a number of newtons, from -1e9 to 1e9\n",
     }
@@ -1265,7 +1233,7 @@ test "a rower's time that repeats is refused, even in a row with no force" with 
   with_tool(() => {
     write_lines("a.csv", "time,rower,force 2,Ann,0 1,Bo,0 2,Ann,")
     problem = "the time isn't later than that of the reading before it for Ann"
-    expect run_command("{newtons} --rate 1 a.csv")
+    expect run_command("{high_100_low_50} --rate 1 a.csv")
       == CommandResult { exit_code: 1, stderr: "strokes: a.csv: line 4: {problem}\n" }
   })
 }
@@ -1273,7 +1241,7 @@ test "a rower's time that repeats is refused, even in a row with no force" with 
 test "a file with no rower column can't be counted twice under two paths" with scenarios {
   with_tool(() => {
     write_forces("a.csv", "0 200 0")
-    expect run_command("{newtons} --rate 1 a.csv ./a.csv")
+    expect run_command("{high_100_low_50} --rate 1 a.csv ./a.csv")
       == CommandResult { exit_code: 1, stderr: "strokes: ./a.csv: this file was given twice\n" }
   })
 }
