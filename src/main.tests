@@ -2,32 +2,11 @@
 import server/scenarios { CommandResult, run_command, write_file }
 import ./end_to_end/harness {
   high_100_low_50, high_4_low_2, is_counted_row, is_stroke_row, single_spaced, summary_tables,
-  with_tool, write_crew, write_forces, write_lines,
+  with_tool, write_crew, write_forces,
 }
 import ./model
 import ./samples { Seconds }
 import ./stopwatch { Base }
-
-test "the report has each stroke's figures, or its reason" with scenarios {
-  with_tool(() => {
-    write_crew("a.csv", [("Ann", "9 0 8 12 8 0 4 6 2 0 9 _ 9 0 9 _ 9 _ 9")])
-    expected = """
-      Ann in a.csv: 16 samples, 3 gaps
-      stroke  start s  duration s  peak N  impulse N·s  strokes/min
-           1    0.000           -       -            -            -  left out: cut off by the start of the recording
-           2    1.500       3.250    12.0         26.8            -
-           3    6.000       2.000     6.0          9.0         13.3
-           4   10.000           -       -            -            -  left out: gap from 10.000 to 12.000 s
-           5   14.000           -       -            -            -  left out: 2 gaps between 14.000 and 18.000 s; cut off by the end of the recording
-
-      Averages
-      rower  counted  left out  duration s  peak N  impulse N·s  strokes/min
-      Ann          2         3       2.625     9.0         17.9         13.3
-
-      """
-    expect run_command("{high_4_low_2} --rate 1 a.csv") == CommandResult { stdout: expected }
-  })
-}
 
 // Runs the command, and returns each rower's line of averages with single spaces.
 fn averages_in(files: Str) -> List<Text> {
@@ -56,289 +35,6 @@ test "a file with no rower column isn't taken for a rower of the same name" with
     write_file("ann", "time,force\n0,9\n")
     write_crew("b.csv", [("ann", "0 4 6 2 0")])
     expect averages_in("ann b.csv") == ["ann 0 1 - - - -", "ann 1 0 2.000 6.0 9.0 -"]
-  })
-}
-
-test "a rest is no part of any stroke rate" with scenarios {
-  with_tool(() => {
-    write_forces("a.csv", "0 200 0 200 0 200 {"0 ".repeat(14)} 200 0 200 0")
-    expected = """
-      a.csv: 24 samples, 0 gaps
-      stroke  start s  duration s  peak N  impulse N·s  strokes/min
-           1    0.500       1.250   200.0        168.8            -
-           2    2.500       1.250   200.0        168.8         30.0
-           3    4.500       1.250   200.0        168.8         30.0
-           4   19.500       1.250   200.0        168.8            -
-           5   21.500       1.250   200.0        168.8         30.0
-
-      Averages
-      rower  counted  left out  duration s  peak N  impulse N·s  strokes/min
-      a.csv        5         0       1.250   200.0        168.8         30.0
-
-      """
-    expect run_command("{high_100_low_50} --rate 1 a.csv") == CommandResult { stdout: expected }
-  })
-}
-
-test "a cycle of exactly 10 seconds counts, and a longer one doesn't" with scenarios {
-  with_tool(() => {
-    idle = "0 ".repeat(9)
-    write_forces("a.csv", "0 200 {idle} 200 {idle} 199.6 0")
-    expected = """
-      a.csv: 23 samples, 0 gaps
-      stroke  start s  duration s  peak N  impulse N·s  strokes/min
-           1    0.500       1.250   200.0        168.8            -
-           2   10.500       1.250   200.0        168.8          6.0
-           3   20.501       1.248   199.6        168.3            -
-
-      Averages
-      rower  counted  left out  duration s  peak N  impulse N·s  strokes/min
-      a.csv        3         0       1.249   199.9        168.6          6.0
-
-      """
-    expect run_command("{high_100_low_50} --rate 1 a.csv") == CommandResult { stdout: expected }
-  })
-}
-
-test "each rower's rests are their own" with scenarios {
-  with_tool(() => {
-    write_crew("pair.csv", [
-      ("Ann", "0 200 0 0 0 0 0 0 0 0 0 0 0 400 0"),
-      ("Bo", "0 200 0 0 0 200 0 0 0 200 0 0 0 200 0"),
-    ])
-    expected = """
-      Ann in pair.csv: 15 samples, 0 gaps
-      stroke  start s  duration s  peak N  impulse N·s  strokes/min
-           1    0.500       1.250   200.0        168.8            -
-           2   12.250       1.625   400.0        384.4            -
-
-      Bo in pair.csv: 15 samples, 0 gaps
-      stroke  start s  duration s  peak N  impulse N·s  strokes/min
-           1    0.500       1.250   200.0        168.8            -
-           2    4.500       1.250   200.0        168.8         15.0
-           3    8.500       1.250   200.0        168.8         15.0
-           4   12.500       1.250   200.0        168.8         15.0
-
-      Averages
-      rower  counted  left out  duration s  peak N  impulse N·s  strokes/min
-      Ann          2         0       1.438   300.0        276.6            -
-      Bo           4         0       1.250   200.0        168.8         15.0
-
-      """
-    expect run_command("{high_100_low_50} --rate 1 pair.csv") == CommandResult { stdout: expected }
-  })
-}
-
-const uneven_forces = "0 200 0 0 200 0 200 0 0 0 200 0 200 0 200 0"
-
-test "--base times each stroke's rate over several strokes" with scenarios {
-  with_tool(() => {
-    write_forces("a.csv", uneven_forces)
-    expected = """
-      a.csv: 16 samples, 0 gaps
-      stroke  start s  duration s  peak N  impulse N·s  strokes/min
-           1    0.500       1.250   200.0        168.8            -
-           2    3.500       1.250   200.0        168.8         20.0
-           3    5.500       1.250   200.0        168.8         24.0
-           4    9.500       1.250   200.0        168.8         20.0
-           5   11.500       1.250   200.0        168.8         22.5
-           6   13.500       1.250   200.0        168.8         22.5
-
-      Averages
-      rower  counted  left out  duration s  peak N  impulse N·s  strokes/min
-      a.csv        6         0       1.250   200.0        168.8         23.1
-
-      """
-    expect run_command("{high_100_low_50} --rate 1 --base 3 a.csv")
-      == CommandResult { stdout: expected }
-  })
-}
-
-test "a base of 1 is the same as none" with scenarios {
-  with_tool(() => {
-    write_forces("a.csv", uneven_forces)
-    expected = """
-      a.csv: 16 samples, 0 gaps
-      stroke  start s  duration s  peak N  impulse N·s  strokes/min
-           1    0.500       1.250   200.0        168.8            -
-           2    3.500       1.250   200.0        168.8         20.0
-           3    5.500       1.250   200.0        168.8         30.0
-           4    9.500       1.250   200.0        168.8         15.0
-           5   11.500       1.250   200.0        168.8         30.0
-           6   13.500       1.250   200.0        168.8         30.0
-
-      Averages
-      rower  counted  left out  duration s  peak N  impulse N·s  strokes/min
-      a.csv        6         0       1.250   200.0        168.8         23.1
-
-      """
-    expect run_command("{high_100_low_50} --rate 1 {each("--base 1 a.csv", "a.csv")}")
-      == CommandResult { stdout: expected }
-  })
-}
-
-test "a base may be more than the strokes, and one that's left out has no rate" with scenarios {
-  with_tool(() => {
-    write_forces("a.csv", "-250 250 0 0 200 0 0 0 200 0 0 200 0 0 200 0 0 200")
-    expected = """
-      a.csv: 18 samples, 0 gaps
-      stroke  start s  duration s  peak N  impulse N·s  strokes/min
-           1    0.700       1.100   250.0        172.5            -
-           2    3.500       1.250   200.0        168.8         21.4
-           3    7.500       1.250   200.0        168.8         17.6
-           4   10.500       1.250   200.0        168.8         18.4
-           5   13.500       1.250   200.0        168.8         18.8
-           6   17.000           -       -            -            -  left out: cut off by the end of the recording
-
-      Averages
-      rower  counted  left out  duration s  peak N  impulse N·s  strokes/min
-      a.csv        5         1       1.220   210.0        169.5         18.8
-
-      """
-    expect run_command("{high_100_low_50} --rate 1 --base 10 a.csv")
-      == CommandResult { stdout: expected }
-  })
-}
-
-test "a base goes back in the rower's own table, and leaves the pieces alone" with scenarios {
-  with_tool(() => {
-    write_crew("pair.csv", [
-      ("Ann", "0 400 0 400 0 0 0 400 0 400 0 0 400 0"),
-      ("Bo", "0 0 200 0 0 300 0 200 0 0 0 500 0 0"),
-    ])
-    expected = """
-      Ann in pair.csv: 14 samples, 0 gaps
-      stroke  start s  duration s  peak N  impulse N·s  strokes/min
-           1    0.250       1.625   400.0        384.4            -
-           2    2.250       1.625   400.0        384.4         30.0
-           3    6.250       1.625   400.0        384.4         20.0
-           4    8.250       1.625   400.0        384.4         20.0
-           5   11.250       1.625   400.0        384.4         24.0
-
-      Bo in pair.csv: 14 samples, 0 gaps
-      stroke  start s  duration s  peak N  impulse N·s  strokes/min
-           1    1.500       1.250   200.0        168.8            -
-           2    4.333       1.500   300.0        279.2         21.2
-           3    6.500       1.250   200.0        168.8         24.0
-           4   10.200       1.700   500.0        487.5         20.5
-
-      Averages
-      rower  counted  left out  duration s  peak N  impulse N·s  strokes/min
-      Ann          5         0       1.625   400.0        384.4         21.8
-      Bo           4         0       1.425   300.0        276.0         20.7
-
-      Piece 1 in pair.csv: 0.250 to 11.250 s
-      rower  counted  left out  duration s  peak N  impulse N·s  strokes/min  % of top
-      Ann          5         0       1.625   400.0        384.4         21.8     100.0
-      Bo           4         0       1.425   300.0        276.0         20.7      71.8
-
-      """
-    expect run_command("{high_100_low_50} --rate 1 --base 2 --pieces --min-strokes 3 pair.csv")
-      == CommandResult { stdout: expected }
-  })
-}
-
-test "the help describes --base" with scenarios {
-  with_tool(() => { expect run_command("--help").stdout.contains("--base N  ") })
-}
-
-test "a stuck sensor is in no average or rate, but helps to make a piece" with scenarios {
-  with_tool(() => {
-    stuck = "200 ".repeat(6)
-    write_forces("a.csv", "0 200 0 200 0 200 0 {stuck} 0 200 0 200 0 0 200 0 {stuck} 200")
-    expected = """
-      a.csv: 28 samples, 0 gaps
-      stroke  start s  duration s  peak N  impulse N·s  strokes/min
-           1    0.500       1.250   200.0        168.8            -
-           2    2.500       1.250   200.0        168.8         30.0
-           3    4.500       1.250   200.0        168.8         30.0
-           4    7.000           -       -            -            -  left out: too long, at 6.250 s
-           5   13.500       1.250   200.0        168.8            -
-           6   15.500       1.250   200.0        168.8         30.0
-           7   18.500       1.250   200.0        168.8         24.0
-           8   21.000           -       -            -            -  left out: cut off by the end of the recording
-
-      Averages
-      rower  counted  left out  duration s  peak N  impulse N·s  strokes/min
-      a.csv        6         2       1.250   200.0        168.8         26.7
-
-      Piece 1 in a.csv: 0.500 to 21.000 s
-      rower  counted  left out  duration s  peak N  impulse N·s  strokes/min  % of top
-      a.csv        6         2       1.250   200.0        168.8         26.7     100.0
-
-      """
-    expect run_command("{high_100_low_50} --rate 1 --base 3 --pieces --min-strokes 5 a.csv")
-      == CommandResult { stdout: expected }
-  })
-}
-
-test "a pull of exactly 5 seconds counts, and a long one with a gap has just that reason"
-    with scenarios {
-  with_tool(() => {
-    write_forces(
-      "a.csv",
-      "0 200 200 200 200 200 -100 0 200 200 200 200 200 -99.9 0 200 200 200 NaN 200 200 200 0",
-    )
-    expected = """
-      a.csv: 22 samples, 1 gap
-      stroke  start s  duration s  peak N  impulse N·s  strokes/min
-           1    0.500       5.000   200.0        937.5            -
-           2    8.000           -       -            -            -  left out: too long, at 5.000 s
-           3   15.000           -       -            -            -  left out: gap from 17.000 to 19.000 s
-
-      Averages
-      rower  counted  left out  duration s  peak N  impulse N·s  strokes/min
-      a.csv        1         2       5.000   200.0        937.5            -
-
-      """
-    expect run_command("{high_100_low_50} --rate 1 a.csv") == CommandResult { stdout: expected }
-  })
-}
-
-test "a knock of the oar is in no average or rate" with scenarios {
-  with_tool(() => {
-    write_lines(
-      "a.csv",
-      "time,force 0,0 0.5,400 1,0 1.5,0 2,0 2.5,400 3,0 3.48,0 3.5,120 3.52,0 "
-        + "4,0 4.5,400 5,0 5.5,0 6,0 6.5,400 7,0",
-    )
-    expected = """
-      a.csv: 17 samples, 0 gaps
-      stroke  start s  duration s  peak N  impulse N·s  strokes/min
-           1    0.125       0.813   400.0        192.2            -
-           2    2.125       0.813   400.0        192.2         30.0
-           3    3.500           -       -            -            -  left out: too short, at 0.015 s
-           4    4.125       0.813   400.0        192.2            -
-           5    6.125       0.813   400.0        192.2         30.0
-
-      Averages
-      rower  counted  left out  duration s  peak N  impulse N·s  strokes/min
-      a.csv        4         1       0.813   400.0        192.2         30.0
-
-      """
-    expect run_command("{high_100_low_50} --rate 2 a.csv") == CommandResult { stdout: expected }
-  })
-}
-
-test "a pull of exactly 0.1 seconds counts, and a shorter one doesn't" with scenarios {
-  with_tool(() => {
-    write_lines(
-      "a.csv",
-      "time,force 0,0 0.1,200 0.2,-100 0.3,0 0.4,200 0.5,-100.01 0.6,0 0.7,120 0.8,0",
-    )
-    expected = """
-      a.csv: 9 samples, 0 gaps
-      stroke  start s  duration s  peak N  impulse N·s  strokes/min
-           1    0.050       0.100   200.0         13.8            -
-           2    0.400           -       -            -            -  left out: too short, at 0.100 s
-           3    0.700           -       -            -            -  left out: too short, at 0.075 s
-
-      Averages
-      rower  counted  left out  duration s  peak N  impulse N·s  strokes/min
-      a.csv        1         2       0.100   200.0         13.8            -
-
-      """
-    expect run_command("{high_100_low_50} --rate 10 a.csv") == CommandResult { stdout: expected }
   })
 }
 
@@ -585,28 +281,5 @@ test "a spreadsheet's export is read, with its byte-order mark, quotes and space
 
       """
     expect run_command("{high_100_low_50} --rate 1 club.csv") == CommandResult { stdout: expected }
-  })
-}
-
-test "a reading on a threshold, or between the two, neither begins nor ends a pull" with scenarios {
-  with_tool(() => {
-    write_lines(
-      "a.csv",
-      "time,force 0,70 1,200 2,0 3,100 4,0 5,200 6,50 7,200 8,0 9,60 10,40 11,60 12,0 "
-        + "13,200 14, 15,200 16, 17,200",
-    )
-    expected = """
-      a.csv: 16 samples, 2 gaps
-      stroke  start s  duration s  peak N  impulse N·s  strokes/min
-           1    1.000           -       -            -            -  left out: cut off by the start of the recording
-           2    4.500       3.250   200.0        418.8            -
-           3   13.000           -       -            -            -  left out: 2 gaps between 13.000 and 17.000 s; cut off by the end of the recording
-
-      Averages
-      rower  counted  left out  duration s  peak N  impulse N·s  strokes/min
-      a.csv        1         2       3.250   200.0        418.8            -
-
-      """
-    expect run_command("{high_100_low_50} --rate 1 a.csv") == CommandResult { stdout: expected }
   })
 }

@@ -49,7 +49,7 @@ test "a pull of over 5 seconds is left out, even by a microsecond" {
   expect strokes_of("0 8 8 8 8 8 -3.99997") == [:left_out(1, [:too_long(5.000001)])]
 }
 
-test "so is one of under 0.1 seconds" {
+test "a pull of under 0.1 seconds is left out, even by a microsecond" {
   expect cycles("-15 5 -55") == "-"
   expect strokes_of("-15 5 -55.001") == [:left_out(1, [:too_short(0.099999)])]
 }
