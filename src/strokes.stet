@@ -1,5 +1,5 @@
 // Splits a curve into strokes, and either measures each one or says why it's left out.
-import ./flaws { Flaw, are_flaws_of, duration_flaw, find_flaws, is_whole }
+import ./flaws { Flaw, are_breaks_of, is_right_duration, is_whole, is_wrong_duration, judge }
 import ./gaps { Gap, SamplingRate, find_gaps, is_gap, is_unbroken }
 import ./measure { Measurement, is_measurement_of }
 import ./pulls { Pull, Thresholds, find_pulls }
@@ -33,7 +33,7 @@ spec fn is_stroke_of(samples: [Sample], settings: Settings, pull: Pull, stroke: 
   match stroke {
     :counted(found, _) => is_whole(samples, pull, settings.rate)
       and is_measurement_of(samples, settings.thresholds, pull, found)
-      and 100_000 <= found.end.units - found.start.units <= 5_000_000
+      and is_right_duration(found.end.units - found.start.units)
     :left_out(seen_at, flaws) => samples.get(pull.rise)?.time == seen_at
       and if is_whole(samples, pull, settings.rate) {
         any found: Measurement {
@@ -41,17 +41,8 @@ spec fn is_stroke_of(samples: [Sample], settings: Settings, pull: Pull, stroke: 
             and is_wrong_duration(found.end.units - found.start.units, flaws)
         }
       } else {
-        flaws.size > 0 and are_flaws_of(samples, pull, settings.rate, flaws)
+        flaws.size > 0 and are_breaks_of(samples, pull, settings.rate, flaws)
       }
-  }
-}
-
-// This many microseconds are too few or too many for a stroke, and the flaws say just that.
-spec fn is_wrong_duration(micros: Int, flaws: [Flaw]) -> Bool {
-  match flaws {
-    [:too_short(duration)] => duration.units == micros and micros < 100_000
-    [:too_long(duration)] => duration.units == micros and micros > 5_000_000
-    else => false
   }
 }
 
@@ -118,25 +109,18 @@ pub fn find_strokes(curve: Curve, settings: Settings) -> List<Stroke> {
   for at, pull in pulls {
     invariant strokes.size == at
 
-    flaws = find_flaws(samples, pull, rate)
-    if not flaws.is_empty() {
-      strokes.push(:left_out(samples[pull.rise].time, flaws))
-      continue
-    }
+    match judge(samples, settings.thresholds, pull, rate) {
+      :flawed(flaws) => strokes.push(:left_out(samples[pull.rise].time, flaws))
+      :sound(found) => {
+        var cycle: Cycle? = none
+        if strokes.last() is some(:counted(previous, _))
+            and find_gaps(samples, pulls[at - 1].fall, pull.lead_in, rate).is_empty() {
+          cycle = Cycle.of(found.start - previous.start)  // This is none after a rest.
+        }
 
-    found = measure.measure(samples, settings.thresholds, pull)
-    if duration_flaw(found.duration()) is some(flaw) {
-      strokes.push(:left_out(samples[pull.rise].time, [flaw]))
-      continue
+        strokes.push(:counted(found, cycle))
+      }
     }
-
-    var cycle: Cycle? = none
-    if strokes.last() is some(:counted(previous, _))
-        and find_gaps(samples, pulls[at - 1].fall, pull.lead_in, rate).is_empty() {
-      cycle = Cycle.of(found.start - previous.start)  // This is none after a rest.
-    }
-
-    strokes.push(:counted(found, cycle))
   }
 
   strokes
