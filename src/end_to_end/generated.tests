@@ -1,7 +1,11 @@
 // Runs the command on generated logs, and compares it with the slow model and with itself.
 import server/scenarios { CommandResult, run_command, write_file }
 import ./harness { is_counted_row, summary_tables, with_tool }
-import /src/model
+import /src/model/checks { Practice }
+import /src/model/logs {
+  Log, knock_and_stuck_sensor_log, long_logs, missing_force_logs, outing_logs, steady_log,
+}
+import /src/model/model
 import /src/stopwatch { Base }
 
 type FewStrokes = Int where 1 <= it <= 6
@@ -17,8 +21,8 @@ fn without_stroke_rates(report: Str) -> List<Text> {
   })
 }
 
-fn expect_agreement(logs: [model.Log], base: Base, min_strokes: FewStrokes, is_same_clock: Bool) {
-  var practice = model.Practice(), command: Text = model.options
+fn expect_agreement(logs: [Log], base: Base, min_strokes: FewStrokes, is_same_clock: Bool) {
+  var practice = Practice(), command: Text = model.options
   for at, log in logs {
     write_file("{at}.csv", practice.record("{at}.csv", log))
     command += " {at}.csv"
@@ -45,7 +49,7 @@ fn expect_agreement(logs: [model.Log], base: Base, min_strokes: FewStrokes, is_s
   practice.expect_report(timed.stdout.trim_suffix("\n{tables}"), base)
 }
 
-type Logs = List<model.Log> where 1 <= it.size <= 3
+type Logs = List<Log> where 1 <= it.size <= 3
 
 test "the report agrees with the model" (
   logs: Logs,
@@ -61,7 +65,7 @@ test "the report agrees with the model on long recordings" (
   base: Base,
   is_same_clock: Bool,
 ) with scenarios {
-  with_tool(() => expect_agreement(model.long_logs(seed), base, 5, is_same_clock))
+  with_tool(() => expect_agreement(long_logs(seed), base, 5, is_same_clock))
 }
 
 test "the report agrees with the model on outings with rests" (
@@ -70,26 +74,26 @@ test "the report agrees with the model on outings with rests" (
   min_strokes: FewStrokes,
   is_same_clock: Bool,
 ) with scenarios {
-  with_tool(() => expect_agreement(model.outing_logs(seed), base, min_strokes, is_same_clock))
+  with_tool(() => expect_agreement(outing_logs(seed), base, min_strokes, is_same_clock))
 }
 
 test "the report agrees with the model on steady rowing" (seed: u64, base: Base) with scenarios {
-  with_tool(() => expect_agreement([model.steady_log(seed)], base, 5, false))
+  with_tool(() => expect_agreement([steady_log(seed)], base, 5, false))
 }
 
 test "the report agrees with the model on knocks and stuck sensors" (seed: u64, base: Base)
     with scenarios {
-  with_tool(() => expect_agreement([model.faulty_log(seed)], base, 5, false))
+  with_tool(() => expect_agreement([knock_and_stuck_sensor_log(seed)], base, 5, false))
 }
 
 test "the report agrees with the model on sensors that come and go" (seed: u64) with scenarios {
-  with_tool(() => expect_agreement(model.patchy_logs(seed), 2, 1, false))
+  with_tool(() => expect_agreement(missing_force_logs(seed), 2, 1, false))
 }
 
 // Returns each row after the averages with its table's heading, in lower case and sorted, since the
 // order and spelling of rowers do depend on who comes first.
-fn piece_rows(flags: Str, files: [(Text, model.Log)]) -> List<Text> {
-  var practice = model.Practice(), command = "{model.options} {flags}"
+fn piece_rows(flags: Str, files: [(Text, Log)]) -> List<Text> {
+  var practice = Practice(), command = "{model.options} {flags}"
   for (name, log) in files {
     write_file(name, practice.record(name, log))
     command += " {name}"
@@ -109,7 +113,7 @@ test "pieces don't depend on the order of the files, or on how rows are mixed" (
   min_strokes: FewStrokes,
   is_same_clock: Bool,
 ) with scenarios {
-  logs = model.outing_logs(seed)
+  logs = outing_logs(seed)
   files = List.filled_by(logs.size, at => ("{at}.csv", logs[at]))
   var reordered = files.reversed()
   for edit file in reordered { file.1.rows.sort_by_int(row => -Int(row.0)) }
