@@ -16,9 +16,15 @@ pub fn is_overdue(from: Timestamp, to: Timestamp, rate: SamplingRate) -> Bool {
   i128((to - from).units) * rate.units > longest_step
 }
 
+// The wait is over 3/2 of a sampling period. Microseconds times microhertz come to a million
+// million for each period. This restates `is_overdue` on purpose, with numbers of its own, so that
+// a slip there or in `longest_step` fails a proof.
+pub spec fn is_long_wait(from: Timestamp, to: Timestamp, rate: SamplingRate) -> Bool {
+  2 * (to.units - from.units) * rate.units > 3 * 1_000_000 * 1_000_000
+}
+
 pub fn is_gap(before: Sample, after: Sample, rate: SamplingRate) -> Bool {
-  claim result
-    == (2 * (after.time.units - before.time.units) * rate.units > 3 * 1_000_000 * 1_000_000)
+  claim result == is_long_wait(before.time, after.time, rate)
 
   is_overdue(before.time, after.time, rate)
 }

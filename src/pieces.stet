@@ -1,6 +1,6 @@
 // Splits a boat's strokes into pieces, by when they start.
 import ./recordings { RowerId }
-import ./strokes { Stroke, longest_cycle }
+import ./strokes { Stroke, longest_cycle, makes_a_rest }
 
 // A stretch is a piece if some rower has this many strokes in it.
 pub type MinStrokes = Int where 1 <= it <= 1000, "has to be from 1 to 1000"
@@ -19,13 +19,14 @@ spec fn micros_between(before: BoatStroke, after: BoatStroke) -> Int {
 
 spec fn has_no_rest(strokes: [BoatStroke]) -> Bool {
   every at in 1..strokes.size {
-    0 <= micros_between(strokes[at - 1], strokes[at]) <= 10_000_000
+    micros_between(strokes[at - 1], strokes[at]) >= 0
+      and not makes_a_rest(micros_between(strokes[at - 1], strokes[at]))
   }
 }
 
 spec fn is_well_before(earlier: [BoatStroke], later: [BoatStroke]) -> Bool {
   every before in earlier {
-    every after in later { micros_between(before, after) > 10_000_000 }
+    every after in later { makes_a_rest(micros_between(before, after)) }
   }
 }
 
@@ -83,7 +84,7 @@ fn find_stretches(strokes: [BoatStroke]) -> List<Stretch> {
     invariant first <= at and (at < in_order.size or first == at)
     invariant stretches.flat_map(stretch => stretch) == in_order[..first]
     invariant every step in first + 1..min(at + 1, in_order.size) {
-      micros_between(in_order[step - 1], in_order[step]) <= 10_000_000
+      not makes_a_rest(micros_between(in_order[step - 1], in_order[step]))
     }
 
     invariant every stretch in stretches {

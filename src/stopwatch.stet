@@ -2,7 +2,7 @@
 import ./gaps { SamplingRate }
 import ./means { Amount, Mean }
 import ./samples { Curve, Sample }
-import ./strokes { Settings, Stroke, avoids_gaps, find_strokes, is_clear }
+import ./strokes { Settings, Stroke, avoids_gaps, find_strokes, is_clear, makes_a_rest }
 
 // The number of cycles that are timed together.
 pub type Base = Int where 1 <= it <= 10, "has to be from 1 to 10"
@@ -66,7 +66,7 @@ pub proof fn no_rate_spans_a_break(curve: Curve, settings: Settings, at: Size, b
   claim every row in first..at {
     strokes[row] is :counted(_, _)
       and strokes[row + 1] is :counted(_, _)
-      and micros_between(strokes, row, row + 1) <= 10_000_000
+      and not makes_a_rest(micros_between(strokes, row, row + 1))
   }
 
   // So no stroke's rate is under 6 a minute.

@@ -11,6 +11,10 @@ pub data Settings { thresholds: Thresholds, rate: SamplingRate }
 pub type Cycle = Seconds where it <= longest_cycle
 pub const longest_cycle: Seconds = 10
 
+// Two starts this many microseconds apart have a rest between them. The claims use this, and not
+// `longest_cycle`, so that a slip in that constant fails a proof.
+pub spec fn makes_a_rest(micros: Int) -> Bool { micros > 10_000_000 }
+
 // A stroke that's left out has no measurement, so there's nothing of it to average by mistake.
 // - `cycle` is the time since the stroke before began, if that one counts and no gap or rest is
 //   between them.
@@ -58,7 +62,7 @@ spec fn has_right_cycle(
   if 0 < at < pulls.size
       and strokes[at - 1] is :counted(previous, _)
       and is_unbroken(samples, pulls[at - 1].fall, pulls[at].lead_in, rate)
-      and found.start.units - previous.start.units <= 10_000_000 {
+      and not makes_a_rest(found.start.units - previous.start.units) {
     cycle is some(time) and time.units == found.start.units - previous.start.units
   } else {
     cycle is none

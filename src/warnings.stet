@@ -1,6 +1,6 @@
 // Decides what to warn of under a recording's heading, and report.stet has the words. The warnings
 // about a whole file go to standard error, and are in main.stet.
-import ./gaps { SamplingRate, is_gap, is_overdue, is_short }
+import ./gaps { SamplingRate, is_gap, is_long_wait, is_overdue, is_short }
 import ./recordings { Recording, Row, are_recordings_of, samples_of }
 import ./samples { Curve, Sample, Timestamp }
 
@@ -51,7 +51,8 @@ spec fn is_mostly_short(samples: [Sample], rate: SamplingRate) -> Bool {
   samples.size > 1 and 2 * short_steps(samples, samples.size - 1, rate) > samples.size - 1
 }
 
-// The number of short steps up to the sample at `last`.
+// The number of steps of 3/4 of a period or less, up to the sample at `last`. This restates
+// `is_short` on purpose, in the units of `is_long_wait`.
 spec fn short_steps(samples: [Sample], last: Int, rate: SamplingRate) -> Int {
   if not (0 < last < samples.size) { return 0 }
   step = samples[last].time.units - samples[last - 1].time.units
@@ -100,8 +101,4 @@ pub proof fn dead_sensors_are_marked(
   } else {
     early_stops.is_empty()
   }
-}
-
-spec fn is_long_wait(from: Timestamp, to: Timestamp, rate: SamplingRate) -> Bool {
-  2 * (to.units - from.units) * rate.units > 3 * 1_000_000 * 1_000_000
 }
