@@ -22,7 +22,8 @@ test "there may be nothing to average" {
     == Averages { duration: empty, peak: empty, impulse: empty, cycle: empty }
 }
 
-// One recording can't hold two such strokes, but a rower may have any number of files.
+// No file gives such a stroke, since a pull of over 5 seconds is left out. But the type of a stroke
+// allows any impulse that can be measured, and `Averages.of` has to be exact for all of them.
 test "the largest impulses can be averaged, though their total is beyond 128 bits" {
   sign = each(1, -1)
   impulse = i128(sign) * 1_999_999_999_998 * 1_000_000_000 * newton_second

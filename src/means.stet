@@ -1,11 +1,13 @@
 // Exact means, so that a figure is only rounded once.
 import big
 
-// This holds the largest impulse, which is far larger than any time or force.
+// This holds the largest impulse, which is far larger than any time or force. A pull is measured
+// before its duration is judged, so it may run from the earliest time to the latest.
 pub type Amount = i128 where -(1 << 116) <= it <= 1 << 116
 
-// The mean is `floor + remainder / count`. It isn't kept as a total, which might not fit in 128
-// bits.
+// The mean is `floor + remainder / count`. It isn't kept as a total, since a total of Amounts might
+// not fit in 128 bits. The strokes that count are far too small for that, but with this shape the
+// proof that nothing overflows needs no limit on their duration or their number.
 pub type Mean { pub readonly floor: Amount, pub readonly remainder: Size, pub readonly count: Size }
   claim if @count == 0 { @floor == 0 and @remainder == 0 } else { @remainder < @count }
 
